@@ -1,0 +1,75 @@
+// The circle of cards, and how a count goes round it.
+import random { Rng }
+import ./cards { Card, Kind }
+
+const cards_per_kind = 5
+
+pub type Direction = clockwise | anticlockwise
+pub type Beats = Int where it >= 1
+pub data Count { beats: Beats, direction: Direction }
+
+// `standing` has the cards that aren't out. It runs clockwise from the gap where the next count
+// starts, so a clockwise count begins on its first card, and an anticlockwise one on its last.
+pub type Circle { pub readonly standing: List<Card> }
+  // No kind is ever wiped out.
+  claim every kind in Kind.all { @standing.count(card => card.kind == kind) >= 1 }
+
+// Returns the cards for one game, in the order that they're laid out.
+pub fn deal(edit rng: Rng) -> List<Card> {
+  var dealt = List<Card>()
+  for kind in Kind.all {
+    dealt.append(rng.sample(cards.of_kind(Card.all, kind), cards_per_kind))
+  }
+
+  rng.shuffle(edit dealt)
+  dealt
+}
+
+pub fn Circle.new(dealt: [Card]) -> Circle {
+  require every kind in Kind.all { dealt.count(card => card.kind == kind) >= 1 }
+
+  Circle { standing: copy dealt }
+}
+
+// Returns whether this card is the last survivor of its kind.
+pub fn Circle.is_safe(self, card: Card) -> Bool {
+  @standing.has(card) and @standing.count(other => other.kind == card.kind) == 1
+}
+
+// Returns the cards that a count touches, clockwise.
+pub fn Circle.counted(self) -> List<Card> { @standing.filter(card => not @is_safe(card)) }
+
+pub fn Circle.is_settled(self) -> Bool {
+  // The counting stops when there's exactly one card of each kind, and no sooner.
+  claim result == every kind in Kind.all { @standing.count(card => card.kind == kind) == 1 }
+
+  @counted().is_empty()
+}
+
+// Returns the card that the count's last beat falls on.
+pub fn Circle.landing(self, count: Count) -> Card {
+  require not @is_settled()
+
+  // It's never a card that's out, or the last of its kind.
+  claim @standing.has(result)
+  claim @standing.count(card => card.kind == result.kind) >= 2
+
+  counted = @counted()
+  steps = (count.beats - 1) % counted.size
+  match count.direction {
+    :clockwise => counted[steps]
+    :anticlockwise => counted[counted.size - 1 - steps]
+  }
+}
+
+// Returns the circle that this count leaves. The next count starts from the gap that it made.
+pub fn Circle.after(self, count: Count) -> Circle {
+  require not @is_settled()
+
+  // The card under the last beat goes out, and no other does.
+  claim result.standing.size == @standing.size - 1
+  claim is_permutation(result.standing + [@landing(count)], @standing)
+
+  gap = @standing.find(@landing(count)) else panic("a count lands on a standing card")
+  Circle { standing: @standing[gap + 1..] + @standing[..gap] }
+}
