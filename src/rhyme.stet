@@ -1,0 +1,101 @@
+// The rhyme, and the ways that a turn can change it.
+import random { Rng }
+import ./circle { Count }
+
+// A slash comes between one beat and the next.
+pub table Phrase | beats: u8 | reverses: Bool | chant: Str {
+  tinker_tailor  | 4         | false          | "tin/ker, /tai/lor"
+  astronaut      | 3         | false          | "as/tro/naut"
+  pop            | 1         | false          | "pop!"
+  splash         | 1         | false          | "splash!"
+  boo            | 1         | false          | "boo!"
+  hopscotch      | 2         | false          | "hop/scotch"
+  plum_stone     | 2         | false          | "plum /stone"
+  jam_tart       | 2         | false          | "jam /tart"
+  jelly          | 5         | false          | "jel/ly /on /a /plate"
+  penny          | 5         | false          | "pen/ny /in /the /well"
+  buckle         | 6         | false          | "one, /two, /buck/le /my /shoe"
+  mustard        | 6         | false          | "salt, /mus/tard, /vin/e/gar"
+  backwards      | 2         | true           | "back/wards!"
+  turn_around    | 3         | true           | "turn /a/round"
+  widdershins    | 3         | true           | "wid/der/shins"
+  topsy_turvy    | 4         | true           | "top/sy-/tur/vy"
+  back_again     | 5         | true           | "back /the /way /we /came"
+}
+
+pub fn Phrase.syllables(self) -> List<Text> { @chant.split('/').map(syllable => "{syllable}") }
+pub fn Phrase.words(self) -> Text { @syllables().join("") }
+
+pub type Move = add(Phrase) | remove(Phrase) | swap(line: Phrase, spare: Phrase)
+
+// The lines are chanted, and the spares lie face up for anyone to use.
+pub type Rhyme { pub readonly lines: List<Phrase>, pub readonly spares: List<Phrase> }
+  // There's always something to chant, and some way to change it.
+  claim @lines.size >= 1 and @lines.size + @spares.size >= 2
+
+pub fn Rhyme.new(spares: [Phrase]) -> Rhyme {
+  Rhyme { lines: [:tinker_tailor, :astronaut], spares: copy spares }
+}
+
+// The spares are a short phrase, a long one and two that reverse, so that moves land far apart.
+pub fn deal(edit rng: Rng) -> Rhyme {
+  short = rng.sample(Phrase.all.filter(phrase => not phrase.reverses and phrase.beats <= 2), 1)
+  long = rng.sample(Phrase.all.filter(phrase => not phrase.reverses and phrase.beats >= 5), 1)
+  reversing = rng.sample(Phrase.all.filter(phrase => phrase.reverses), 2)
+  Rhyme.new(short + long + reversing)
+}
+
+pub fn Rhyme.count(self) -> Count {
+  is_reversed = @lines.count(line => line.reverses) % 2 == 1
+  Count {
+    beats: @lines.sum(line => Int(line.beats)),
+    direction: if is_reversed { :anticlockwise } else { :clockwise },
+  }
+}
+
+pub fn Rhyme.allows(self, move: Move) -> Bool {
+  match move {
+    :add(spare) => @spares.has(spare)
+    :remove(line) => @lines.has(line) and @lines.size > 1
+    :swap(line, spare) => @lines.has(line) and @spares.has(spare)
+  }
+}
+
+pub fn Rhyme.moves(self) -> List<Move> {
+  // Nobody is ever stuck.
+  claim result.size > 0
+  claim every move in result { @allows(move) }
+
+  var moves = @spares.map(spare => Move.add(spare))
+  if @lines.size > 1 { moves += @lines.map(line => Move.remove(line)) }
+  for line in @lines { moves += @spares.map(spare => Move.swap(line, spare)) }
+  moves
+}
+
+pub fn Rhyme.after(self, move: Move) -> Rhyme {
+  require @allows(move)
+
+  // No phrase is lost or made up, and only those that the move names go in or out.
+  claim is_permutation(result.lines + result.spares, @lines + @spares)
+  claim match move {
+    :add(spare) => result.lines == @lines + [spare]
+    :remove(line) => is_permutation(result.lines + [line], @lines)
+    :swap(line, spare) => is_permutation(result.lines + [line], @lines + [spare])
+  }
+
+  var lines = @lines, spares = @spares
+  match move {
+    :add(spare) => lines.push(spares.remove(place_of(spare, @spares)))
+    :remove(line) => spares.push(lines.remove(place_of(line, @lines)))
+    :swap(line, spare) => {
+      lines[place_of(line, @lines)] = spare
+      spares[place_of(spare, @spares)] = line
+    }
+  }
+
+  Rhyme { lines, spares }
+}
+
+fn place_of(phrase: Phrase, phrases: [Phrase]) -> Size {
+  phrases.find(phrase) else panic("a move that's allowed names phrases that are there")
+}
