@@ -27,3 +27,25 @@ pub table Card | kind: Kind | title: Str {
 }
 
 pub fn of_kind(cards: [Card], kind: Kind) -> List<Card> { cards.filter(card => card.kind == kind) }
+
+// One card of each kind: what a player hopes for, or what's left at the end.
+pub data Future { job: Card, home: Card, pet: Card }
+  where job.kind == :job and home.kind == :home and pet.kind == :pet
+
+pub fn Future.cards(self) -> List<Card> { [@job, @home, @pet] }
+pub fn Future.has(self, card: Card) -> Bool { card == @job or card == @home or card == @pet }
+
+// Returns every future that these cards can make.
+pub fn futures(cards: [Card]) -> List<Future> {
+  var all = List<Future>()
+  for job in of_kind(cards, :job) {
+    for home in of_kind(cards, :home) {
+      for pet in of_kind(cards, :pet) { all.push(Future { job, home, pet }) }
+    }
+  }
+
+  all
+}
+
+expect futures([:cat, :spy, :igloo, :owl]).map(future => future.cards())
+  == [[:spy, :igloo, :cat], [:spy, :igloo, :owl]]

@@ -1,6 +1,6 @@
 // The circle of cards, and how a count goes round it.
 import random { Rng }
-import ./cards { Card, Kind }
+import ./cards { Card, Future, Kind }
 
 const cards_per_kind = 5
 
@@ -72,4 +72,17 @@ pub fn Circle.after(self, count: Count) -> Circle {
 
   gap = @standing.find(@landing(count)) else panic("a count lands on a standing card")
   Circle { standing: @standing[gap + 1..] + @standing[..gap] }
+}
+
+pub fn Circle.fortune(self) -> Future {
+  require @is_settled()
+
+  // The fortune is the survivors, all of them and nothing else.
+  claim every card: Card { result.has(card) == @standing.has(card) }
+
+  Future { job: @survivor(:job), home: @survivor(:home), pet: @survivor(:pet) }
+}
+
+fn Circle.survivor(self, kind: Kind) -> Card {
+  @standing.first_where(card => card.kind == kind) else panic("no kind is ever wiped out")
 }

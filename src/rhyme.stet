@@ -83,7 +83,7 @@ pub fn Rhyme.after(self, move: Move) -> Rhyme {
     :swap(line, spare) => is_permutation(result.lines + [line], @lines + [spare])
   }
 
-  var lines = @lines, spares = @spares
+  var lines = copy @lines, spares = copy @spares
   match move {
     :add(spare) => lines.push(spares.remove(place_of(spare, @spares)))
     :remove(line) => spares.push(lines.remove(place_of(line, @lines)))

@@ -1,0 +1,83 @@
+// Everything that all the players can see. Nobody's hopes are here.
+import random { Rng }
+import ./cards { Card }
+import ./circle { Circle, Count }
+import ./rhyme { Move, Rhyme }
+
+pub const seat_count = 3
+pub type Seat = Int where 0 <= it < seat_count
+
+pub fn seat_after(seat: Seat) -> Seat { (seat + 1) % seat_count }
+
+pub data Position { circle: Circle, rhyme: Rhyme }
+
+pub fn Position.allows(self, move: Move) -> Bool {
+  not @circle.is_settled() and @rhyme.allows(move)
+}
+
+// Returns the card that this move would knock out.
+pub fn Position.landing(self, move: Move) -> Card { @circle.landing(@rhyme.after(move).count()) }
+
+// Returns the card under each beat of the rhyme that this move makes.
+pub fn Position.path(self, move: Move) -> List<Card> {
+  count = @rhyme.after(move).count()
+  List.filled_by(count.beats, beat => @circle.landing(Count { ..count, beats: beat + 1 }))
+}
+
+pub fn Position.after(self, move: Move) -> Position {
+  changed = @rhyme.after(move)
+  Position { circle: @circle.after(changed.count()), rhyme: changed }
+}
+
+// Returns the cards that the player to move could knock out, clockwise.
+pub fn Position.reach(self) -> List<Card> {
+  if @circle.is_settled() { return [] }
+  landings = @rhyme.moves().map(move => @landing(move))
+  @circle.standing.filter(card => landings.has(card))
+}
+
+// A count that someone chose. `before` shows what else they could have chosen.
+pub data Turn { seat: Seat, before: Position, move: Move }
+
+pub fn Turn.knocked_out(self) -> Card { @before.landing(@move) }
+
+pub type Playground {
+  pub readonly dealt: List<Card>,
+  pub readonly position: Position,
+  pub readonly to_move: Seat,
+  pub readonly turns: List<Turn> = [],
+}
+  // Each turn has cost the circle one card, so a game can't go on for ever.
+  claim @turns.size + @position.circle.standing.size == @dealt.size
+
+pub fn Playground.new(dealt: [Card], take opening: Rhyme, first: Seat) -> Playground {
+  Playground {
+    dealt,
+    position: Position { circle: Circle.new(dealt), rhyme: opening },
+    to_move: first,
+  }
+}
+
+pub fn deal(edit rng: Rng, first: Seat) -> Playground {
+  dealt = circle.deal(edit rng)
+  Playground.new(dealt, rhyme.deal(edit rng), first)
+}
+
+pub fn Playground.play(edit self, move: Move) {
+  require @position.allows(move)
+
+  // The card that `landing` foretold goes out, and no other does.
+  claim is_permutation(
+    @position.circle.standing + [(old @position).landing(move)],
+    (old @position).circle.standing,
+  )
+  claim @turns == old @turns + [Turn { seat: old @to_move, before: old @position, move }]
+
+  @turns.push(Turn { seat: @to_move, before: @position, move })
+  @position = @position.after(move)
+  @to_move = seat_after(@to_move)
+}
+
+pub fn Playground.turns_by(self, seat: Seat) -> List<Turn> {
+  @turns.filter(turn => turn.seat == seat)
+}
