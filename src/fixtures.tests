@@ -1,0 +1,33 @@
+// A game that's laid out by hand, for tests.
+import ./cards { Card, Future }
+import ./game { Game }
+import ./playground { Playground, Seat }
+import ./rhyme { Rhyme }
+
+const dealt: List<Card> = [
+  :tinker,
+  :castle,
+  :dragon,
+  :tailor,
+  :lighthouse,
+  :cat,
+  :astronaut,
+  :treehouse,
+  :snail,
+  :pirate,
+  :igloo,
+  :owl,
+  :baker,
+  :caravan,
+  :whale,
+]
+
+pub const hopes = Future { job: :astronaut, home: :treehouse, pet: :dragon }
+
+pub fn ground(first: Seat = 0) -> Playground {
+  Playground.new(dealt, Rhyme.new([:pop, :jelly, :backwards, :turn_around]), first)
+}
+
+pub fn new_game(first: Seat = 0, seed: u64 = 1) -> Game {
+  Game.new(ground(first), [:mina, :alfie], hopes, seed)
+}

@@ -1,0 +1,114 @@
+import ./odds
+
+fn dealt_game(seed: Int) -> Game {
+  var rng = random.new(seed)
+  ground = playground.deal(edit rng, seed % seat_count)
+  futures = cards.futures(ground.dealt)
+  hopes = futures[rng.below(futures.size)]
+  playmates = rng.sample(Child.all, 2)
+  Game.new(ground, [playmates[0], playmates[1]], hopes, rng.next())
+}
+
+// A careless player picks any move, and a cagey one any that spares their hopes. An eager one
+// always does what's best for their hopes.
+type Manner = careless | cagey | eager
+
+fn your_move(game: Game, manner: Manner, edit rng: random.Rng) -> Move {
+  position = game.ground.position
+  var moves = position.rhyme.moves()
+  rng.shuffle(edit moves)
+  best = moves.max_by(move => match manner {
+    :careless => 0.0
+    :cagey => if game.your_hopes.has(position.landing(move)) { 0.0 } else { 1.0 }
+    :eager => odds.survival(position.after(move)).total(game.your_hopes)
+  })
+
+  best else panic("there's always a move")
+}
+
+fn played(seed: Int, manner: Manner) -> Game {
+  var game = dealt_game(seed), rng = random.stream(seed, 1)
+  while not game.is_over() {
+    expect game.outcome() is none
+    game.play(
+      if game.ground.to_move == you { your_move(game, manner, edit rng) } else { game.child_move() }
+    )
+  }
+
+  game
+}
+
+data Record { stars: Int = 0, hopes_guessed: Int = 0 }
+
+// Each total is out of 300, and chance alone would give 60.
+fn hundred_games(manner: Manner) -> Record {
+  var record = Record {}
+  for seed in 0..100 {
+    game = played(seed, manner)
+    outcome = game.outcome() else panic("the game is over")
+    record.stars += outcome.stars(you)
+    belief = Child.mina.belief(game.ground, you)
+    record.hopes_guessed += game.your_hopes.cards().count(hope => {
+      cards.of_kind(game.ground.dealt, hope.kind).max_by(card => belief.chance(card)) == hope
+    })
+  }
+
+  record
+}
+
+test "careless counts win little, and give nothing away" {
+  record = hundred_games(:careless)
+  expect record.stars < 80 and record.hopes_guessed < 80
+}
+
+test "eager counts win more, but give your hopes away" {
+  record = hundred_games(:eager)
+  expect record.stars > 80 and record.hopes_guessed > 180
+}
+
+test "cagey counts win more too, and keep most of your hopes hidden" {
+  record = hundred_games(:cagey)
+  expect record.stars > 80 and record.hopes_guessed < 120
+}
+
+test "the same counts get the same replies, whatever you hope for" (seed: u16) {
+  first = played(seed, :careless)
+  other_hopes = cards.futures(first.ground.dealt)[seed % 125]
+  var game = Game { ..dealt_game(seed), your_hopes: other_hopes }
+  for turn in first.ground.turns {
+    if turn.seat != you { expect game.child_move() == turn.move }
+    game.play(turn.move)
+  }
+}
+
+test "a spiteful child goes for what you seem to want more often than a mild one does" {
+  var by_alfie = 0, by_poppy = 0
+  for seed in 0..50 {
+    var game = dealt_game(seed)
+    for turn in played(seed, :eager).ground.turns {
+      if turn.seat == 1 {
+        by_alfie += Int(would_spoil(:alfie, game))
+        by_poppy += Int(would_spoil(:poppy, game))
+      }
+
+      game.play(turn.move)
+    }
+  }
+
+  expect by_alfie > by_poppy
+}
+
+fn would_spoil(child: Child, game: Game) -> Bool {
+  move = Game { ..game, playmates: [child, child] }.child_move()
+  game.your_hopes.has(game.ground.position.landing(move))
+}
+
+test "the most stars win, ties share the win, and nobody wins with none" {
+  fortune = Future { job: :spy, home: :igloo, pet: :cat }
+  one = Future { job: :baker, home: :boot, pet: :cat }
+  nothing = Future { ..one, pet: :owl }
+  outcome = Outcome { fortune, hopes: [one, fortune, nothing] }
+  expect seats.map(seat => outcome.stars(seat)) == [1, 3, 0] and outcome.winners() == [1]
+  expect Outcome { fortune, hopes: [one, nothing, one] }.winners() == [0, 2]
+  expect Outcome { fortune, hopes: [nothing; 3] }.winners().is_empty()
+}

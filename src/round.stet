@@ -1,0 +1,131 @@
+// A game as it's played out: trying moves on your turn, and chanting each count a beat at a time.
+import ./cards { Card }
+import ./circle { Direction }
+import ./game { Game, you }
+import ./playground { Position, Turn }
+import ./rhyme { Move, Phrase }
+
+// The phrases that you've picked. A line alone is removed, a spare is added, and both are swapped.
+pub data Selection { line: Phrase? = none, spare: Phrase? = none }
+
+pub fn selection_for(move: Move) -> Selection {
+  match move {
+    :add(spare) => Selection { spare }
+    :remove(line) => Selection { line }
+    :swap(line, spare) => Selection { line, spare }
+  }
+}
+
+fn Selection.move(self) -> Move? {
+  match (@line, @spare) {
+    (some(line), some(spare)) => :swap(line, spare)
+    (some(line), none) => :remove(line)
+    (none, some(spare)) => :add(spare)
+    (none, none) => none
+  }
+}
+
+pub type Stage =
+  | choosing(Selection)
+  // The move isn't played until its last beat has been chanted.
+  | chanting(move: Move, beats_said: Size)
+  | counted(Turn)
+
+pub type Round { pub readonly game: Game, pub readonly stage: Stage }
+
+pub fn Round.new(take game: Game) -> Round {
+  stage = start_of_turn(game)
+  Round { game, stage }
+}
+
+fn start_of_turn(game: Game) -> Stage {
+  if game.ground.to_move == you { :choosing(Selection {}) } else { :chanting(game.child_move(), 0) }
+}
+
+pub fn Round.position(self) -> read Position { @game.ground.position }
+
+// Returns the move that `confirm` would make.
+pub fn Round.proposal(self) -> Move? {
+  :choosing(selection) = @stage else return none
+  move = try selection.move()
+  if @position().allows(move) { move } else { none }
+}
+
+// Picks a phrase, or puts it back. The lines are numbered from 1, and then the spares.
+pub fn Round.pick(edit self, number: Int) {
+  :choosing(selection) = @stage else return
+  current = @position().rhyme
+  phrase = (current.lines + current.spares).get(number - 1) else return
+  @stage = :choosing(
+    if current.lines.has(phrase) {
+      Selection { ..selection, line: toggled(selection.line, phrase) }
+    } else {
+      Selection { ..selection, spare: toggled(selection.spare, phrase) }
+    }
+  )
+}
+
+fn toggled(picked: Phrase?, phrase: Phrase) -> Phrase? {
+  if picked == phrase { none } else { phrase }
+}
+
+// Proposes a move that lands on the next card in reach, this way round the circle.
+pub fn Round.aim(edit self, direction: Direction) {
+  if @stage is not :choosing(_) { return }
+  var targets = @position().reach()
+  if direction is :anticlockwise { targets.reverse() }
+  target = next_in(targets, @proposal().map(move => @position().landing(move)))
+  @stage = :choosing(selection_for(@ways_to(target)[0]))
+}
+
+// Proposes another move that lands on the same card, and so leaves a different rhyme behind.
+pub fn Round.try_another_way(edit self) {
+  move = @proposal() else return
+  @stage = :choosing(selection_for(next_in(@ways_to(@position().landing(move)), move)))
+}
+
+pub fn Round.ways_to(self, card: Card) -> List<Move> {
+  @position().rhyme.moves().filter(move => @position().landing(move) == card)
+}
+
+// Returns the item after `current`, going round, or else the first.
+fn next_in<T: Equal + Copy>(items: [T], current: T?) -> T {
+  at = items.find_where(item => item == current) else return items[0]
+  items[(at + 1) % items.size]
+}
+
+pub fn Round.confirm(edit self) {
+  if @proposal() is some(move) { @stage = :chanting(move, 1) }
+}
+
+// Returns how long to wait before `advance`, or none if it's waiting for you.
+pub fn Round.pause(self) -> Duration? {
+  match @stage {
+    :choosing(_) => none
+    :chanting(_, 0) => 1800ms
+    :chanting(move, beats_said) => if beats_said < @beats(move) { 280ms } else { 800ms }
+    :counted(_) => 1500ms
+  }
+}
+
+fn Round.beats(self, move: Move) -> Int { @position().rhyme.after(move).count().beats }
+
+pub fn Round.advance(edit self) {
+  if @stage is :chanting(move, beats_said) and beats_said < @beats(move) {
+    @stage = :chanting(move, beats_said + 1)
+  } else {
+    @skip()
+  }
+}
+
+// Goes straight on to the next stage.
+pub fn Round.skip(edit self) {
+  match @stage {
+    :choosing(_) => {}
+    :chanting(move, _) => {
+      @game.play(move)
+      @stage = :counted(@game.ground.turns.last() else panic("a turn was just taken"))
+    }
+    :counted(_) => if not @game.is_over() { @stage = start_of_turn(@game) }
+  }
+}
