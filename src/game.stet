@@ -37,6 +37,9 @@ pub fn Game.new(ground: Playground, playmates: Playmates, your_hopes: Future, se
   Game { ground, playmates, your_hopes, secrets: draw_secrets(ground.dealt, seed) }
 }
 
+// Returns the players' names, by seat.
+pub fn Game.names(self) -> List<Text> { ["You", @playmates[0].title, @playmates[1].title] }
+
 pub fn Game.is_over(self) -> Bool { @ground.position.circle.is_settled() }
 
 // Returns the move of the child whose turn it is.
@@ -56,7 +59,10 @@ pub proof fn children_cannot_peek(game: Game, other: Game) {
   claim game.child_move() == other.child_move()
 }
 
-pub fn Game.play(edit self, move: Move) { @ground.play(move) }
+pub fn Game.play(edit self, move: Move) {
+  // allow(slow-guard): checking the move is a look at fifteen cards, once a turn.
+  @ground.play(move)
+}
 
 // `hopes` is by seat.
 pub data Outcome { fortune: Future, hopes: [Future; seat_count] }

@@ -8,6 +8,7 @@ pub const page_height = 24
 
 pub const plain = Style {}
 pub const faint = Style { dim: true }
+pub const crossed_out = Style { dim: true, strike: true }
 pub const strong = Style { bold: true }
 pub const hope = Style { color: :magenta, bold: true }
 pub const danger = Style { color: :red, bold: true }

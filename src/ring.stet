@@ -51,12 +51,7 @@ fn draw_gap(edit page: Frame, area: Area, card: Card, culprit: Str, is_start: Bo
     paint.centered(edit page, area.top, [run("◂ start ▸", paint.strong)], area.middle())
   }
 
-  paint.centered(
-    edit page,
-    area.top + 1,
-    [run(card.title, Style { dim: true, strike: true })],
-    area.middle(),
-  )
+  paint.centered(edit page, area.top + 1, [run(card.title, paint.crossed_out)], area.middle())
   paint.centered(edit page, area.bottom(), [run("✗ {culprit}", paint.faint)], area.middle())
 }
 
