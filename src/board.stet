@@ -1,9 +1,9 @@
 // Draws a game in progress: the circle, the rhyme, what's happening and who's playing.
 import extra/tui { Frame, Run }
-import ./cards { Card }
-import ./game { Game, you }
+import ./cards { Card, Kind }
+import ./game { Game, seats, you }
 import ./paint { card_name, run }
-import ./playground { Turn, seat_after }
+import ./playground { Seat, Turn, seat_after }
 import ./rhyme { Move }
 import ./ring { Marks }
 import ./round { Round, Selection, selection_for }
@@ -15,12 +15,13 @@ const players_row = 20
 pub fn draw(edit page: Frame, current: Round) {
   match current.stage {
     :choosing(_) if current.proposal() is some(move) => draw_proposal(edit page, current, move)
-    :choosing(selection) => draw_prompt(edit page, current.game, selection)
-    :chanting(move, beats_said) => draw_chant(edit page, current.game, move, beats_said)
+    :choosing(selection) => draw_prompt(edit page, current, selection)
+    :chanting(move, beats_said) => draw_chant(edit page, current, move, beats_said)
     :counted(turn) => draw_result(edit page, current.game, turn)
   }
 
   draw_your_hopes(edit page, current.game)
+  for seat in seats[1..] { draw_guesses(edit page, current, seat) }
   if current.stage is :choosing(_) {
     paint.key_help(edit page, [
       ("1-6", "pick"),
@@ -44,17 +45,31 @@ fn draw_news(edit page: Frame, headline: [Run], detail: [Run] = []) {
   paint.centered(edit page, news_row + 1, detail)
 }
 
-fn draw_prompt(edit page: Frame, played: Game, selection: Selection) {
+fn draw_prompt(edit page: Frame, current: Round, selection: Selection) {
+  played = current.game
   position = played.ground.position
   draw_ring(edit page, played, Marks { in_reach: position.reach() })
   slate.draw_phrases(edit page, position.rhyme, selection, position.rhyme.count())
   advice = if selection.line is none {
-    "Pick a spare to add it, a line to remove it, or one of each to swap them."
+    "Pick a spare to add, a line to remove, or one of each to swap."
   } else {
     "The rhyme needs at least one line. Pick a spare to swap in."
   }
 
-  draw_news(edit page, [run("Your turn.", paint.strong)], [run(advice)])
+  draw_news(edit page, [run("Your turn. ", paint.strong), run(advice)], whisper(current))
+}
+
+// One child tells on the other, with their surest guess about a card that you could still spoil.
+fn whisper(current: Round) -> List<Run> {
+  counted = current.position().circle.counted()
+  tales = current.guesses.filter(guess => guess.about != you and counted.has(guess.card))
+  tale = tales.max_by(guess => guess.percent) else return []
+  names = current.game.names()
+  [
+    run("{names[tale.guesser]} whispers, “I think {names[tale.about]} wants the "),
+    card_name(tale.card),
+    run(".”"),
+  ]
 }
 
 fn draw_proposal(edit page: Frame, current: Round, move: Move) {
@@ -90,7 +105,8 @@ fn warning(played: Game, threatened: [Card]) -> List<Run> {
   reach + [run(" card. "), run("Mind your {titles}!", paint.danger)]
 }
 
-fn draw_chant(edit page: Frame, played: Game, move: Move, beats_said: Size) {
+fn draw_chant(edit page: Frame, current: Round, move: Move, beats_said: Size) {
+  played = current.game
   position = played.ground.position
   chanted = position.rhyme.after(move)
   path = copy position.path(move)[..beats_said]
@@ -101,7 +117,29 @@ fn draw_chant(edit page: Frame, played: Game, move: Move, beats_said: Size) {
     slate.draw_chant(edit page, chanted, beats_said)
   }
 
-  draw_news(edit page, deed(played.names()[played.ground.to_move], move))
+  draw_news(
+    edit page,
+    deed(played.names()[played.ground.to_move], move),
+    taunt(current, position.landing(move)),
+  )
+}
+
+// A child crows when they're aiming at what they take to be someone's hope.
+fn taunt(current: Round, target: Card) -> List<Run> {
+  speaker = current.game.ground.to_move
+  hunch = current.guesses.first_where(guess => guess.guesser == speaker and guess.card == target)
+    else return []
+  who_wants = if hunch.about == you {
+    "you want"
+  } else {
+    "{current.game.names()[hunch.about]} wants"
+  }
+
+  [
+    run("“I bet {who_wants} that "),
+    card_name(target),
+    run(". {current.game.playmates[speaker - 1].taunt()}”"),
+  ]
 }
 
 fn draw_result(edit page: Frame, played: Game, turn: Turn) {
@@ -136,7 +174,7 @@ fn mention(card: Card, played: Game) -> List<Run> {
 }
 
 // Each kind has a column in the players' rows.
-fn column(card: Card) -> Int { 28 + 17 * Int(card.kind) }
+fn column(kind: Kind) -> Int { 28 + 17 * Int(kind) }
 
 fn draw_your_hopes(edit page: Frame, played: Game) {
   page.put(2, players_row, "♥ You secretly hope for", paint.hope)
@@ -148,6 +186,28 @@ fn draw_your_hopes(edit page: Frame, played: Game) {
       [run(card.title, paint.crossed_out), run(" ✗", paint.faint)]
     }
 
-    page.put_row(column(card), players_row, runs)
+    page.put_row(column(card.kind), players_row, runs)
+  }
+}
+
+fn draw_guesses(edit page: Frame, current: Round, seat: Seat) {
+  row = players_row + seat
+  page.put_row(4, row, [run(current.game.names()[seat], paint.strong), run(" bets you want")])
+  theirs = current.guesses.filter(guess => guess.guesser == seat and guess.about == you)
+  for kind in Kind.all {
+    runs: List<Run> = if theirs.first_where(guess => guess.card.kind == kind) is some(named) {
+      is_standing = current.position().circle.standing.has(named.card)
+      title = if is_standing {
+        card_name(named.card)
+      } else {
+        run(named.card.title, paint.crossed_out)
+      }
+
+      [title, run(" {named.percent}%", paint.faint)]
+    } else {
+      [run("no idea", paint.faint)]
+    }
+
+    page.put_row(column(kind), row, runs)
   }
 }

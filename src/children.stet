@@ -15,6 +15,15 @@ pub table Child | title: Str | nature: Str             | memory: Size | spite: F
   otis          | "Otis"     | "daydreams"             | 2            | 0.5        | 0.12
 }
 
+pub fn Child.taunt(self) -> Text {
+  match self {
+    :mina => "I've been watching."
+    :alfie => "Say goodbye to it!"
+    :poppy => "Sorry!"
+    :otis => "Or was it another one?"
+  }
+}
+
 // Returns what this child thinks that the player in that seat hopes for.
 pub fn Child.belief(self, ground: Playground, about: Seat) -> Odds {
   odds.hopes(ground.dealt, ground.turns_by(about).last_items(@memory))

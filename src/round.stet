@@ -2,6 +2,7 @@
 import ./cards { Card }
 import ./circle { Direction }
 import ./game { Game, you }
+import ./gossip { Guess }
 import ./playground { Position, Turn }
 import ./rhyme { Move, Phrase }
 
@@ -31,11 +32,18 @@ pub type Stage =
   | chanting(move: Move, beats_said: Size)
   | counted(Turn)
 
-pub type Round { pub readonly game: Game, pub readonly stage: Stage }
+pub type Round {
+  pub readonly game: Game,
+  pub readonly stage: Stage,
+  pub readonly guesses: List<Guess>,
+}
+  // The guesses are never stale, and are made from nothing but the playground.
+  claim @guesses == gossip.guesses(@game.ground, @game.playmates)
 
 pub fn Round.new(take game: Game) -> Round {
   stage = start_of_turn(game)
-  Round { game, stage }
+  guesses = gossip.guesses(game.ground, game.playmates)
+  Round { game, stage, guesses }
 }
 
 fn start_of_turn(game: Game) -> Stage {
@@ -124,6 +132,7 @@ pub fn Round.skip(edit self) {
     :choosing(_) => {}
     :chanting(move, _) => {
       @game.play(move)
+      @guesses = gossip.guesses(@game.ground, @game.playmates)
       @stage = :counted(@game.ground.turns.last() else panic("a turn was just taken"))
     }
     :counted(_) => if not @game.is_over() { @stage = start_of_turn(@game) }
