@@ -2,14 +2,19 @@
 import random { Rng }
 import ./cards { Future }
 import ./children { Child }
-import ./game { Game, Playmates, you }
+import ./game { Game, Outcome, Playmates, you }
 import ./playground
 import ./round { Round }
 import ./wish { Wish }
 
 pub type Scene = wishing(Wish) | playing(Round)
 
-pub type App { pub scene: Scene, pub readonly playmates: Playmates, rng: Rng }
+pub type App {
+  pub scene: Scene,
+  pub readonly playmates: Playmates,
+  earlier: List<Outcome> = [],
+  rng: Rng,
+}
 
 pub fn App.new(seed: u64) -> App {
   var rng = random.new(seed)
@@ -21,4 +26,19 @@ pub fn App.new(seed: u64) -> App {
 pub fn App.start_game(edit self, hopes: Future) {
   :wishing(wished) = @scene else panic("a game starts with a wish")
   @scene = :playing(Round.new(Game.new(wished.ground, @playmates, hopes, @rng.next())))
+}
+
+// Returns how each game has ended, including one whose fortune is just about to be shown.
+pub fn App.outcomes(self) -> List<Outcome> {
+  if @scene is :playing(current) and current.game.outcome() is some(latest) {
+    @earlier + [latest]
+  } else {
+    @earlier
+  }
+}
+
+// Whoever counts last has an edge, so the players take it in turns to go first.
+pub fn App.deal_again(edit self) {
+  @earlier = @outcomes()
+  @scene = :wishing(Wish.new(playground.deal(edit @rng, @earlier.size % playground.seat_count)))
 }

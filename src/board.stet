@@ -18,6 +18,7 @@ pub fn draw(edit page: Frame, current: Round) {
     :choosing(selection) => draw_prompt(edit page, current, selection)
     :chanting(move, beats_said) => draw_chant(edit page, current, move, beats_said)
     :counted(turn) => draw_result(edit page, current.game, turn)
+    :over(_) => panic("a game that's over has no board")
   }
 
   draw_your_hopes(edit page, current.game)

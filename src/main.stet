@@ -7,6 +7,7 @@ import screen_io { ScreenIo }
 import terminal
 import extra/term_ui as ui
 import ./app { App }
+import ./slip
 import ./view
 
 // A counting-out card game. Change the rhyme to steer which future is left standing.
@@ -36,6 +37,9 @@ fn main() -> u8 {
   ending = run_on_screen(edit app) catch e {
     return io.report(1, "tinker: can't use the terminal: {e}")
   }
+
+  // The screen has gone, so this leaves the fortunes where they can be kept.
+  for outcome in app.outcomes() { Console.print(slip.draw(outcome.fortune).text().trim_end()) }
 
   match ending {
     :quit => 0

@@ -10,6 +10,8 @@ with Env = FakeEnv.new(),
   Stdout, Console = FakeStdout.new(),
   Terminal = FakeTerminal.new()
 
+const leave_screen = "\x1b[?1049l"
+
 test "q quits, and the terminal is put back" {
   // If the q were lost, the program would rightly keep running.
   run_as_written()
@@ -35,4 +37,20 @@ test "the terminal is put back after SIGTERM" {
 test "it says so if there's no terminal" {
   Terminal.attached = false
   expect main() == 1 and Log.lines.any(line => line.contains("can't use the terminal"))
+}
+
+test "a finished game's fortune is printed after the screen has closed" {
+  run_as_written()
+  Stdin.after(1s, "111" + "\x1b[C\r      ".repeat(4))
+  Stdin.after(2s, each("q", "nq", "\x03"))
+  _ = main()
+  (_, some(printed)) = Stdout.out.cut_bytes(leave_screen) else panic("the screen wasn't closed")
+  expect printed.contains("YOUR FORTUNE") and printed.ends_with("╝\n")
+}
+
+test "a game that's abandoned prints no fortune" {
+  run_as_written()
+  Stdin.after(1s, "1113\r")
+  Stdin.after(60s, "q")
+  expect main() == 0 and not Stdout.out.contains("YOUR FORTUNE")
 }

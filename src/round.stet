@@ -1,7 +1,7 @@
 // A game as it's played out: trying moves on your turn, and chanting each count a beat at a time.
 import ./cards { Card }
 import ./circle { Direction }
-import ./game { Game, you }
+import ./game { Game, Outcome, you }
 import ./gossip { Guess }
 import ./playground { Position, Turn }
 import ./rhyme { Move, Phrase }
@@ -31,6 +31,7 @@ pub type Stage =
   // The move isn't played until its last beat has been chanted.
   | chanting(move: Move, beats_said: Size)
   | counted(Turn)
+  | over(Outcome)
 
 pub type Round {
   pub readonly game: Game,
@@ -41,12 +42,13 @@ pub type Round {
   claim @guesses == gossip.guesses(@game.ground, @game.playmates)
 
 pub fn Round.new(take game: Game) -> Round {
-  stage = start_of_turn(game)
+  stage = next_stage(game)
   guesses = gossip.guesses(game.ground, game.playmates)
   Round { game, stage, guesses }
 }
 
-fn start_of_turn(game: Game) -> Stage {
+fn next_stage(game: Game) -> Stage {
+  if game.outcome() is some(outcome) { return :over(outcome) }
   if game.ground.to_move == you { :choosing(Selection {}) } else { :chanting(game.child_move(), 0) }
 }
 
@@ -109,7 +111,7 @@ pub fn Round.confirm(edit self) {
 // Returns how long to wait before `advance`, or none if it's waiting for you.
 pub fn Round.pause(self) -> Duration? {
   match @stage {
-    :choosing(_) => none
+    :choosing(_) | :over(_) => none
     :chanting(_, 0) => 1800ms
     :chanting(move, beats_said) => if beats_said < @beats(move) { 280ms } else { 800ms }
     :counted(_) => 1500ms
@@ -129,12 +131,12 @@ pub fn Round.advance(edit self) {
 // Goes straight on to the next stage.
 pub fn Round.skip(edit self) {
   match @stage {
-    :choosing(_) => {}
+    :choosing(_) | :over(_) => {}
     :chanting(move, _) => {
       @game.play(move)
       @guesses = gossip.guesses(@game.ground, @game.playmates)
       @stage = :counted(@game.ground.turns.last() else panic("a turn was just taken"))
     }
-    :counted(_) => if not @game.is_over() { @stage = start_of_turn(@game) }
+    :counted(_) => @stage = next_stage(@game)
   }
 }

@@ -4,6 +4,7 @@ import extra/tui { Frame }
 import ./app { App }
 import ./board
 import ./cards { Future }
+import ./ending
 import ./paint { page_height, page_width }
 import ./round { Round }
 import ./wish { Wish }
@@ -32,6 +33,8 @@ fn draw(state: App) -> Frame {
   page.put(0, 0, "Tinker, Tailor, Astronaut", paint.faint)
   match state.scene {
     :wishing(wished) => wished.draw(edit page, state.playmates)
+    :playing(current) if current.stage is :over(outcome) =>
+      ending.draw(edit page, current, outcome, state.outcomes())
     :playing(current) => board.draw(edit page, current)
   }
 
@@ -41,6 +44,9 @@ fn draw(state: App) -> Frame {
 fn handle_events(edit state: App) {
   match edit state.scene {
     :wishing(wished) => if handle_wish(edit wished) is some(hopes) { state.start_game(hopes) }
+    :playing(current) if current.stage is :over(_) => if ui.is_pressed(:char('n')) {
+      state.deal_again()
+    }
     :playing(current) => handle_round(edit current)
   }
 }

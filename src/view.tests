@@ -1,4 +1,7 @@
 // A Session runs the view with no terminal.
+import random
+import ./cards { Card }
+
 const up = "\x1b[A"
 const down = "\x1b[B"
 const right = "\x1b[C"
@@ -73,4 +76,50 @@ test "q quits on a screen of any size" (columns: u8, rows: u8) {
   player.session.resize((Int(columns), Int(rows)))
   _ = player.press("q")
   expect player.session.has_quit()
+}
+
+test "the fortune names the survivors, and the next game starts with the next player" {
+  var player = Player.new()
+  for first in [0, 1, 2, 0] {
+    _ = player.press("111")
+    for _ in 0..4 {
+      expect player.watch().contains("Your turn")
+      expect not player.press("n{right}\r").contains("hoped for")
+    }
+
+    screen = player.watch()
+    ground = player.round().game.ground
+    expect ground.turns[0].seat == first
+    paper = screen.lines().filter(line => line.contains("║")).join("")
+    for card in Card.all {
+      expect paper.contains(card.title) == ground.position.circle.standing.has(card)
+    }
+
+    stars = player.state.outcomes().sum(outcome => outcome.stars(0))
+    expect screen.lines().any(line => line.contains("You hoped") and line.contains(" {stars} star"))
+    expect player.press(" \r1") == screen
+    expect player.press("n").contains("Which job")
+  }
+
+  expect player.state.outcomes().size == 4
+}
+
+test "whatever keys you mash, the card that you were shown is the one that goes out" (seed: u16) {
+  keys = ["1", "2", "3", "4", "5", "6", up, down, left, right, backspace, " "]
+  var player = Player.new(seed), rng = random.new(seed)
+  _ = player.press("123")
+  for _ in 0..4 {
+    var shown = ""
+    while not shown.contains("knocks out") { shown = player.press(rng.sample(keys, 3).join("")) }
+
+    promise =
+      shown.lines().first_where(line => line.contains("knocks out")) else panic("it's there")
+    before = player.round().position().circle.standing
+    _ = player.press("\r ")
+    after = player.round().position().circle.standing
+    for card in before { expect after.has(card) == not promise.contains(card.title) }
+    _ = player.press("     ")
+  }
+
+  expect player.press("").contains("YOUR FORTUNE")
 }
