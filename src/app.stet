@@ -11,6 +11,7 @@ pub type Scene = wishing(Wish) | playing(Round)
 
 pub type App {
   pub scene: Scene,
+  pub shows_rules: Bool = true,
   pub readonly playmates: Playmates,
   earlier: List<Outcome> = [],
   rng: Rng,

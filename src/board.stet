@@ -29,10 +29,11 @@ pub fn draw(edit page: Frame, current: Round) {
       ("←→", "aim"),
       ("↓", "another way"),
       ("Enter", "count"),
+      ("?", "rules"),
       ("q", "quit"),
     ])
   } else {
-    paint.key_help(edit page, [("Space", "hurry up"), ("q", "quit")])
+    paint.key_help(edit page, [("Space", "hurry up"), ("?", "rules"), ("q", "quit")])
   }
 }
 

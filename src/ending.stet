@@ -26,7 +26,11 @@ pub fn draw(edit page: Frame, finished: Round, outcome: Outcome, outcomes: [Outc
   }
 
   paint.centered(edit page, verdict_row + 6, [run(guessing_report(finished))])
-  paint.key_help(edit page, [("n", "new game"), ("q", "quit, and keep your fortune")])
+  paint.key_help(edit page, [
+    ("n", "new game"),
+    ("?", "rules"),
+    ("q", "quit, and keep your fortune"),
+  ])
 }
 
 fn verdict(outcome: Outcome, names: [Text]) -> Text {

@@ -15,7 +15,7 @@ const leave_screen = "\x1b[?1049l"
 test "q quits, and the terminal is put back" {
   // If the q were lost, the program would rightly keep running.
   run_as_written()
-  Stdin.after(1s, "1")
+  Stdin.after(1s, "\r1")
   Stdin.after(2s, "q")
   expect main() == 0 and Terminal.mode is :normal
   expect Stdout.out.contains("Which home")
@@ -41,7 +41,7 @@ test "it says so if there's no terminal" {
 
 test "a finished game's fortune is printed after the screen has closed" {
   run_as_written()
-  Stdin.after(1s, "111" + "\x1b[C\r      ".repeat(4))
+  Stdin.after(1s, "\r111" + "\x1b[C\r      ".repeat(4))
   Stdin.after(2s, each("q", "nq", "\x03"))
   _ = main()
   (_, some(printed)) = Stdout.out.cut_bytes(leave_screen) else panic("the screen wasn't closed")
@@ -50,7 +50,7 @@ test "a finished game's fortune is printed after the screen has closed" {
 
 test "a game that's abandoned prints no fortune" {
   run_as_written()
-  Stdin.after(1s, "1113\r")
+  Stdin.after(1s, "\r1113\r")
   Stdin.after(60s, "q")
   expect main() == 0 and not Stdout.out.contains("YOUR FORTUNE")
 }

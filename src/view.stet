@@ -7,6 +7,7 @@ import ./cards { Future }
 import ./ending
 import ./paint { page_height, page_width }
 import ./round { Round }
+import ./rules
 import ./wish { Wish }
 
 // This runs again after every key or timer, so change the state only inside a handler.
@@ -30,6 +31,11 @@ pub fn show(edit state: App) {
 
 fn draw(state: App) -> Frame {
   var page = paint.new_page()
+  if state.shows_rules {
+    rules.draw(edit page)
+    return page
+  }
+
   page.put(0, 0, "Tinker, Tailor, Astronaut", paint.faint)
   match state.scene {
     :wishing(wished) => wished.draw(edit page, state.playmates)
@@ -42,6 +48,15 @@ fn draw(state: App) -> Frame {
 }
 
 fn handle_events(edit state: App) {
+  if ui.is_pressed(:char('?')) { state.shows_rules = not state.shows_rules }
+  if state.shows_rules {
+    if ui.is_pressed(:enter) or ui.is_pressed(:char(' ')) or ui.is_pressed(:escape) {
+      state.shows_rules = false
+    }
+
+    return
+  }
+
   match edit state.scene {
     :wishing(wished) => if handle_wish(edit wished) is some(hopes) { state.start_game(hopes) }
     :playing(current) if current.stage is :over(_) => if ui.is_pressed(:char('n')) {

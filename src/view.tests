@@ -10,8 +10,12 @@ const backspace = "\x7f"
 
 type Player { state: App, session: ui.Session }
 
+// Starts just past the page of rules.
 fn Player.new(seed: u64 = 1) -> Player {
-  Player { state: App.new(seed), session: ui.Session.new((80, 24)) }
+  var player = Player { state: App.new(seed), session: ui.Session.new((80, 24)) }
+  expect player.press("").contains("Bluff")
+  _ = player.press("\r")
+  player
 }
 
 // Returns the text on the screen after these keys are typed.
@@ -68,6 +72,16 @@ test "the game waits while the window is too small" {
 
   player.session.resize((200, 60))
   _ = player.press("")
+  expect player.watch().contains("Your turn")
+}
+
+test "the game waits while you read the rules" {
+  var player = Player.new()
+  _ = player.press("1113\r?")
+  expect player.watch().contains("the most stars win.")
+  expect player.round().game.ground.turns.is_empty()
+
+  _ = player.press(each("?", "\r", " ", "\x1b"))
   expect player.watch().contains("Your turn")
 }
 

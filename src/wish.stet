@@ -61,6 +61,7 @@ pub fn Wish.draw(self, edit page: Frame, playmates: Playmates) {
     ("↑↓", "move"),
     ("Enter", "choose"),
     ("Backspace", "back"),
+    ("?", "rules"),
     ("q", "quit"),
   ])
 }

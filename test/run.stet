@@ -1,6 +1,6 @@
 // Types into the built program, PROGRAM, on a terminal of its own, and checks what it draws.
 //
-// Keep this to starting, a key or two and quitting. Test whole screens with a ui.Session.
+// It plays one whole game, from a fresh deal. The screens themselves are tested with a ui.Session.
 import exec
 import net
 import settings
@@ -25,13 +25,18 @@ fn main() {
     input_permit: exec.any_input(),
   }
 
-  // To pass arguments, write "{program} ARG" in place of `program`.
   :started(child) = exec.start(program, options) else panic("it didn't start")
   terminal = Exec.stream(child, :input) else panic("it has no terminal")
   var screen = tui.Pane.new(80, 24, 0)
+  wait_for(terminal, edit screen, "Bluff")
+  terminal.add("\r".bytes)
   wait_for(terminal, edit screen, "Which job")
   terminal.add("111".bytes)
   wait_for(terminal, edit screen, "Your turn")
+
+  // Aim, count, and hurry through all three players' chants.
+  for _ in 0..4 { terminal.add("\x1b[C\r      ".bytes) }
+  wait_for(terminal, edit screen, "YOUR FORTUNE")
   terminal.add("q".bytes)
 
   // Read to the end, since it can't end while the terminal's buffer is full.
