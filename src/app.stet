@@ -1,8 +1,8 @@
 // The program's state: who you're playing with, and how far you've got.
 import random { Rng }
 import ./cards { Future }
-import ./children { Child }
-import ./game { Game, Outcome, Playmates, you }
+import ./children { Child, Playmates }
+import ./game { Game, Outcome, you }
 import ./playground
 import ./round { Round }
 import ./wish { Wish }

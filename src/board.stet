@@ -1,9 +1,9 @@
 // Draws a game in progress: the circle, the rhyme, what's happening and who's playing.
 import extra/tui { Frame, Run }
 import ./cards { Card, Kind }
-import ./game { Game, seats, you }
+import ./game { Game, you }
 import ./paint { card_name, run }
-import ./playground { Seat, Turn, seat_after }
+import ./playground { Seat, Turn, seat_after, seats }
 import ./rhyme { Move }
 import ./ring { Marks }
 import ./round { Round, Selection, selection_for }

@@ -6,14 +6,19 @@ import ./playground { Playground, Seat, seat_after }
 import ./rhyme { Move }
 
 // - `memory` is how many of each player's latest counts the child remembers.
+// - `suspicion` is how much they read into each of those.
 // - `spite` is what spoiling a rival's hope is worth to them, where one of their own is worth 1.
 // - `whimsy` is the most that a passing fancy adds to a move's worth.
-pub table Child | title: Str | nature: Str             | memory: Size | spite: F64 | whimsy: F64 {
-  mina          | "Mina"     | "forgets nothing"       | 4            | 0.5        | 0.01
-  alfie         | "Alfie"    | "loves to spoil things" | 3            | 1.0        | 0.02
-  poppy         | "Poppy"    | "is mostly kind"        | 3            | 0.2        | 0.02
-  otis          | "Otis"     | "daydreams"             | 2            | 0.5        | 0.12
+pub table Child | title: Str | nature: Str | memory: Size | suspicion: F64 | spite: F64
+    | whimsy: F64 {
+  mina  | "Mina"  | "forgets nothing"       | 4 | 14.0 | 0.5 | 0.01
+  alfie | "Alfie" | "loves to spoil things" | 2 | 22.0 | 1.0 | 0.02
+  poppy | "Poppy" | "is mostly kind"        | 3 | 9.0  | 0.2 | 0.02
+  otis  | "Otis"  | "daydreams"             | 1 | 17.0 | 0.5 | 0.12
 }
+
+// The children in seats 1 and 2.
+pub type Playmates = [Child; 2]
 
 pub fn Child.taunt(self) -> Text {
   match self {
@@ -26,7 +31,7 @@ pub fn Child.taunt(self) -> Text {
 
 // Returns what this child thinks that the player in that seat hopes for.
 pub fn Child.belief(self, ground: Playground, about: Seat) -> Odds {
-  odds.hopes(ground.dealt, ground.turns_by(about).last_items(@memory))
+  odds.hopes(ground.dealt, ground.turns_by(about).last_items(@memory), @suspicion)
 }
 
 // Returns the child's move, when it's their turn.

@@ -1,31 +1,31 @@
 // Draws the end of a game: the fortune, everyone's hopes and who won.
-import extra/tui { Frame }
-import ./game { Outcome, seats, you }
+import extra/tui { Frame, Run }
+import ./cards { Card }
+import ./game { Outcome, you }
 import ./paint { card_name, run }
-import ./round { Round }
+import ./playground { Seat, seats }
 import ./slip
 
 const verdict_row = slip.height + 1
 
-// `outcomes` has every game so far, including this one.
-pub fn draw(edit page: Frame, finished: Round, outcome: Outcome, outcomes: [Outcome]) {
+// `names` is by seat, and `outcomes` has every game so far, including this one.
+pub fn draw(edit page: Frame, names: [Text], outcome: Outcome, outcomes: [Outcome]) {
   page.put_frame((paint.page_width - slip.width) / 2, 1, slip.draw(outcome.fortune))
-  names = finished.game.names()
   paint.centered(edit page, verdict_row, [run(verdict(outcome, names), paint.hope)])
   for seat in seats {
     row = verdict_row + 2 + seat
-    page.put_row(3, row, [run(names[seat], paint.strong), run(" hoped for")])
-    for at, card in outcome.hopes[seat].cards() {
-      came_true = [run("★ ", paint.hope), card_name(card)]
-      lost = [run("✗ ", paint.faint), run(card.title, paint.faint)]
-      page.put_row(21 + 14 * at, row, if outcome.fortune.has(card) { came_true } else { lost })
+    page.put_row(2, row, [run(names[seat], paint.strong), run(" hoped for")])
+    for at, hope in outcome.hopes[seat].cards() {
+      page.put_row(19 + 17 * at, row, fate(outcome, seat, hope))
     }
 
-    total = outcomes.sum(played => played.stars(seat))
-    page.put(64, row, "{total.with_noun("star", "stars")} so far", paint.plain)
+    wins = outcomes.count(played => played.winners().has(seat))
+    page.put(70, row, wins.with_noun("win", "wins"), paint.plain)
   }
 
-  paint.centered(edit page, verdict_row + 6, [run(guessing_report(finished))])
+  paint.centered(edit page, verdict_row + 6, [
+    run("★ came true    ✗ knocked out    (in brackets) kept secret", paint.faint),
+  ])
   paint.key_help(edit page, [
     ("n", "new game"),
     ("?", "rules"),
@@ -33,20 +33,20 @@ pub fn draw(edit page: Frame, finished: Round, outcome: Outcome, outcomes: [Outc
   ])
 }
 
+fn fate(outcome: Outcome, seat: Seat, hope: Card) -> List<Run> {
+  title = if outcome.was_guessed(seat, hope) { " {hope.title}" } else { "({hope.title})" }
+  if not outcome.fortune.has(hope) { return [run("✗ {title}", paint.faint)] }
+  [run("★ ", paint.hope), Run { ..card_name(hope), text: title }]
+}
+
 fn verdict(outcome: Outcome, names: [Text]) -> Text {
   match outcome.winners() {
-    [] => "Nobody hoped for any of that!"
-    [winner] => if winner == you { "You win!" } else { "{names[winner]} wins!" }
+    [winner] => {
+      is_close = seats.count(seat => outcome.stars(seat) == outcome.stars(winner)) > 1
+      wins = if winner == you { "You win" } else { "{names[winner]} wins" }
+      if is_close { "{wins}, by keeping more secrets!" } else { "{wins}!" }
+    }
     [first, second] => "{names[first]} and {names[second]} share the win!"
     else => "You all share the win!"
   }
-}
-
-fn guessing_report(finished: Round) -> Text {
-  names = finished.game.names()
-  right = finished.guesses.filter(
-    guess => guess.about == you and finished.game.your_hopes.has(guess.card)
-  )
-  scores = seats.map(seat => right.count(guess => guess.guesser == seat))
-  "{names[1]} guessed {scores[1]} of your 3 hopes, and {names[2]} guessed {scores[2]}."
 }

@@ -1,4 +1,5 @@
 import ./cards { Future }
+import ./gossip { Guess }
 
 const lucky = Future { job: :spy, home: :igloo, pet: :cat }
 const unlucky = Future { job: :baker, home: :boot, pet: :owl }
@@ -12,5 +13,14 @@ test "the verdict names whoever won" {
   expect verdict_on([unlucky, unlucky, lucky]) == "Otis wins!"
   expect verdict_on([lucky, lucky, unlucky]) == "You and Mina share the win!"
   expect verdict_on([lucky; 3]) == "You all share the win!"
-  expect verdict_on([unlucky; 3]) == "Nobody hoped for any of that!"
+  expect verdict_on([unlucky; 3]) == "You all share the win!"
+}
+
+test "a hope shows whether it came true, and whether it was kept secret" {
+  caught = Guess { guesser: 2, about: 1, card: :spy, percent: 50 }
+  outcome = Outcome { fortune: lucky, hopes: [lucky, lucky, unlucky], guesses: [caught] }
+  jobs =
+    seats.map(seat => fate(outcome, seat, outcome.hopes[seat].job).map(part => part.text).join(""))
+  expect jobs == ["★ (Spy)", "★  Spy", "✗ (Baker)"]
+  expect verdict(outcome, ["You", "Mina", "Otis"]) == "You win, by keeping more secrets!"
 }

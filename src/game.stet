@@ -1,15 +1,12 @@
 // One game: the playground, who's playing, and what each of them secretly hopes for.
 import random
 import ./cards { Card, Future }
-import ./children { Child }
-import ./playground { Playground, Seat, seat_count }
+import ./children { Playmates }
+import ./gossip { Guess }
+import ./playground { Playground, Seat, seat_count, seats }
 import ./rhyme { Move }
 
 pub const you: Seat = 0
-pub const seats: List<Seat> = [0, 1, 2]
-
-// The children in seats 1 and 2.
-pub type Playmates = [Child; 2]
 
 type Secrets { hopes: [Future; 2], fancy_seed: u64 }
 
@@ -64,8 +61,8 @@ pub fn Game.play(edit self, move: Move) {
   @ground.play(move)
 }
 
-// `hopes` is by seat.
-pub data Outcome { fortune: Future, hopes: [Future; seat_count] }
+// `hopes` is by seat, and `guesses` has the children's last word.
+pub data Outcome { fortune: Future, hopes: [Future; seat_count], guesses: List<Guess> = [] }
 
 // This is the only way for another module to learn the children's hopes.
 pub fn Game.outcome(self) -> Outcome? {
@@ -75,6 +72,7 @@ pub fn Game.outcome(self) -> Outcome? {
   Outcome {
     fortune: @ground.position.circle.fortune(),
     hopes: [@your_hopes, @secrets.hopes[0], @secrets.hopes[1]],
+    guesses: gossip.guesses(@ground, @playmates),
   }
 }
 
@@ -82,7 +80,17 @@ pub fn Outcome.stars(self, seat: Seat) -> Size {
   @hopes[seat].cards().count(card => @fortune.has(card))
 }
 
-// It takes at least one star to win.
+pub fn Outcome.was_guessed(self, seat: Seat, hope: Card) -> Bool {
+  @guesses.any(guess => guess.about == seat and guess.card == hope)
+}
+
+pub fn Outcome.secrets_kept(self, seat: Seat) -> Size {
+  @hopes[seat].cards().count(hope => not @was_guessed(seat, hope))
+}
+
+// Stars are often tied, so settling that by secrets is what makes a bluff worth the trouble.
+fn Outcome.score(self, seat: Seat) -> (Size, Size) { (@stars(seat), @secrets_kept(seat)) }
+
 pub fn Outcome.winners(self) -> List<Seat> {
-  seats.filter(seat => @stars(seat) > 0 and seats.all(other => @stars(other) <= @stars(seat)))
+  seats.filter(seat => seats.all(other => @score(other) <= @score(seat)))
 }

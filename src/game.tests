@@ -1,3 +1,4 @@
+import ./children { Child }
 import ./odds
 
 fn dealt_game(seed: Int) -> Game {
@@ -10,8 +11,14 @@ fn dealt_game(seed: Int) -> Game {
 }
 
 // A careless player picks any move, and a cagey one any that spares their hopes. An eager one
-// always does what's best for their hopes.
-type Manner = careless | cagey | eager
+// always does what's best for their hopes. A bluffer spares their hopes, but fusses over decoys for
+// the first half of the game. A wary one weighs what a move gains against what it gives away.
+type Manner = careless | cagey | eager | bluffing | wary
+
+fn decoys(game: Game) -> Future {
+  others = game.ground.dealt.filter(card => not game.your_hopes.has(card))
+  cards.futures(others)[0]
+}
 
 fn your_move(game: Game, manner: Manner, edit rng: random.Rng) -> Move {
   position = game.ground.position
@@ -20,10 +27,22 @@ fn your_move(game: Game, manner: Manner, edit rng: random.Rng) -> Move {
   best = moves.max_by(move => match manner {
     :careless => 0.0
     :cagey => if game.your_hopes.has(position.landing(move)) { 0.0 } else { 1.0 }
+    :bluffing if game.your_hopes.has(position.landing(move)) => -1.0
+    :bluffing => odds.survival(position.after(move))
+      .total(if game.ground.turns.size < 6 { decoys(game) } else { game.your_hopes })
+    :wary if game.your_hopes.has(position.landing(move)) => -9.0
+    :wary => odds.survival(position.after(move)).total(game.your_hopes) - 0.5 * exposure(game, move)
     :eager => odds.survival(position.after(move)).total(game.your_hopes)
   })
 
   best else panic("there's always a move")
+}
+
+// Returns how well Mina would know your hopes after this move.
+fn exposure(game: Game, move: Move) -> F64 {
+  var ground = copy game.ground
+  ground.play(move)
+  Child.mina.belief(ground, you).total(game.your_hopes)
 }
 
 fn played(seed: Int, manner: Manner) -> Game {
@@ -38,15 +57,16 @@ fn played(seed: Int, manner: Manner) -> Game {
   game
 }
 
-data Record { stars: Int = 0, hopes_guessed: Int = 0 }
+data Record { stars: Int = 0, wins: Int = 0, hopes_guessed: Int = 0 }
 
-// Each total is out of 300, and chance alone would give 60.
+// Stars and guesses are out of 300, and chance alone would give 60.
 fn hundred_games(manner: Manner) -> Record {
   var record = Record {}
   for seed in 0..100 {
     game = played(seed, manner)
     outcome = game.outcome() else panic("the game is over")
     record.stars += outcome.stars(you)
+    record.wins += Int(outcome.winners().has(you))
     belief = Child.mina.belief(game.ground, you)
     record.hopes_guessed += game.your_hopes.cards().count(hope => {
       cards.of_kind(game.ground.dealt, hope.kind).max_by(card => belief.chance(card)) == hope
@@ -56,19 +76,29 @@ fn hundred_games(manner: Manner) -> Record {
   record
 }
 
-test "careless counts win little, and give nothing away" {
+test "careless counts earn few stars, and give nothing away" {
   record = hundred_games(:careless)
   expect record.stars < 80 and record.hopes_guessed < 80
 }
 
-test "eager counts win more, but give your hopes away" {
+test "eager counts earn more stars, but give your hopes away" {
   record = hundred_games(:eager)
   expect record.stars > 80 and record.hopes_guessed > 180
 }
 
-test "cagey counts win more too, and keep most of your hopes hidden" {
+test "cagey counts earn more stars too, and keep most of your hopes hidden" {
   record = hundred_games(:cagey)
   expect record.stars > 80 and record.hopes_guessed < 120
+}
+
+test "fussing over decoys fools the children" {
+  record = hundred_games(:bluffing)
+  expect record.stars > 80 and record.hopes_guessed < 150
+}
+
+test "minding what you give away wins more games than eagerness" {
+  set_time_limit(120s)
+  expect hundred_games(:wary).wins > hundred_games(:eager).wins
 }
 
 test "the same counts get the same replies, whatever you hope for" (seed: u16) {
@@ -103,12 +133,17 @@ fn would_spoil(child: Child, game: Game) -> Bool {
   game.your_hopes.has(game.ground.position.landing(move))
 }
 
-test "the most stars win, ties share the win, and nobody wins with none" {
+test "the most stars win, then the most secrets kept, and a tie after that is shared" {
   fortune = Future { job: :spy, home: :igloo, pet: :cat }
   one = Future { job: :baker, home: :boot, pet: :cat }
   nothing = Future { ..one, pet: :owl }
   outcome = Outcome { fortune, hopes: [one, fortune, nothing] }
   expect seats.map(seat => outcome.stars(seat)) == [1, 3, 0] and outcome.winners() == [1]
   expect Outcome { fortune, hopes: [one, nothing, one] }.winners() == [0, 2]
-  expect Outcome { fortune, hopes: [nothing; 3] }.winners().is_empty()
+
+  caught = Guess { guesser: 1, about: 0, card: :baker, percent: 50 }
+  missed = Guess { guesser: 1, about: 2, card: :spy, percent: 50 }
+  expect Outcome { fortune, hopes: [one, nothing, one], guesses: [caught, missed] }.winners() == [2]
+  expect Outcome { fortune, hopes: [one, nothing, nothing], guesses: [caught] }.winners() == [0]
+  expect Outcome { fortune, hopes: [nothing; 3], guesses: [caught] }.winners() == [1, 2]
 }

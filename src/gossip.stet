@@ -1,8 +1,8 @@
 // The guesses that the children say out loud. They come from the playground alone, so they can't
 // give away the speaker's own hopes.
 import ./cards { Card, Kind }
-import ./game { Playmates, seats }
-import ./playground { Playground, Seat }
+import ./children { Playmates }
+import ./playground { Playground, Seat, seats }
 
 // A child only names a card that's this much likelier than every other of its kind.
 const clear_lead = 0.02

@@ -2,9 +2,6 @@
 import ./cards { Card, Future }
 import ./playground { Position, Turn }
 
-// How strongly a player is taken to prefer a count that's better for their hopes.
-const keenness = 14.0
-
 // The share of counts that are put down to a slip or a bluff. It keeps every hope possible.
 const slip_rate = 0.05
 
@@ -37,13 +34,14 @@ fn shelter(card: Card, reach: [Card]) -> F64 {
 }
 
 // Works out the chance that the player who took these turns hopes for each card. By Bayes' rule, a
-// future is as likely as it would have made those choices.
-pub fn hopes(dealt: [Card], turns: [Turn]) -> Odds {
+// future is as likely as it would have made those choices. `keenness` is how strongly the player
+// is taken to prefer a count that's better for their hopes.
+pub fn hopes(dealt: [Card], turns: [Turn], keenness: F64) -> Odds {
   var weighted = cards.futures(dealt).map(future => (future, 1.0))
   for turn in turns {
     chosen = survival(turn.before.after(turn.move))
     options = turn.before.rhyme.moves().map(move => survival(turn.before.after(move)))
-    for edit entry in weighted { entry.1 *= likelihood(entry.0, chosen, options) }
+    for edit entry in weighted { entry.1 *= likelihood(entry.0, chosen, options, keenness) }
   }
 
   total = weighted.sum(((_, weight)) => weight)
@@ -53,9 +51,8 @@ pub fn hopes(dealt: [Card], turns: [Turn]) -> Odds {
 }
 
 // Returns the chance that someone who hopes for this future would pick `chosen` from `options`.
-fn likelihood(future: Future, chosen: Odds, options: [Odds]) -> F64 {
-  on_purpose = appeal(future, chosen) / options.sum(option => appeal(future, option))
+fn likelihood(future: Future, chosen: Odds, options: [Odds], keenness: F64) -> F64 {
+  on_purpose = (keenness * chosen.total(future)).exp()
+    / options.sum(option => (keenness * option.total(future)).exp())
   (1.0 - slip_rate) * on_purpose + slip_rate / F64(options.size)
 }
-
-fn appeal(future: Future, outcome: Odds) -> F64 { (keenness * outcome.total(future)).exp() }

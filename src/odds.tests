@@ -3,6 +3,8 @@ import ./cards { Kind }
 import ./circle { Circle }
 import ./rhyme { Rhyme }
 
+const keenness = 14.0
+
 // With no spares there are two moves, which land on the third card and the fourth.
 const dealt: List<Card> = [:tinker, :castle, :tailor, :spy, :boot, :owl]
 
@@ -17,7 +19,7 @@ test "a card that's out of reach is likelier to survive, and the last of a kind 
 }
 
 test "before anyone has counted, every hope is as likely as its rivals" {
-  odds = hopes(dealt, [])
+  odds = hopes(dealt, [], keenness)
   expect is_close(odds.chance(each(Card.tinker, Card.tailor, Card.spy)), 1.0 / 3.0)
   expect odds.chance(:boot) == 0.5 and odds.chance(:dragon) == 0.0
 }
@@ -25,7 +27,7 @@ test "before anyone has counted, every hope is as likely as its rivals" {
 test "a count points to the card that it spared, and then to one that it sheltered" {
   turn = Turn { seat: 0, before: two_way_choice(), move: :remove(:astronaut) }
   expect turn.knocked_out() == :spy
-  odds = hopes(dealt, [turn])
+  odds = hopes(dealt, [turn], keenness)
   expect odds.chance(:tailor) > 0.5 and odds.chance(:spy) < 0.05
 
   expect not turn.before.after(turn.move).reach().has(:tinker)
@@ -42,7 +44,7 @@ test "however oddly someone plays, the chances for each kind add up to one" (see
   }
 
   turns = ground.turns_by(2)
-  for odds in turns.map(turn => survival(turn.before)) + [hopes(ground.dealt, turns)] {
+  for odds in turns.map(turn => survival(turn.before)) + [hopes(ground.dealt, turns, keenness)] {
     for kind in Kind.all {
       expect is_close(cards.of_kind(ground.dealt, kind).sum(card => odds.chance(card)), 1.0)
     }

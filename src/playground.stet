@@ -6,6 +6,7 @@ import ./rhyme { Move, Rhyme }
 
 pub const seat_count = 3
 pub type Seat = Int where 0 <= it < seat_count
+pub const seats: List<Seat> = [0, 1, 2]
 
 pub fn seat_after(seat: Seat) -> Seat { (seat + 1) % seat_count }
 

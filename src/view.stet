@@ -40,7 +40,7 @@ fn draw(state: App) -> Frame {
   match state.scene {
     :wishing(wished) => wished.draw(edit page, state.playmates)
     :playing(current) if current.stage is :over(outcome) =>
-      ending.draw(edit page, current, outcome, state.outcomes())
+      ending.draw(edit page, current.game.names(), outcome, state.outcomes())
     :playing(current) => board.draw(edit page, current)
   }
 

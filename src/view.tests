@@ -78,7 +78,7 @@ test "the game waits while the window is too small" {
 test "the game waits while you read the rules" {
   var player = Player.new()
   _ = player.press("1113\r?")
-  expect player.watch().contains("the most stars win.")
+  expect player.watch().contains("guessed.")
   expect player.round().game.ground.turns.is_empty()
 
   _ = player.press(each("?", "\r", " ", "\x1b"))
@@ -109,8 +109,8 @@ test "the fortune names the survivors, and the next game starts with the next pl
       expect paper.contains(card.title) == ground.position.circle.standing.has(card)
     }
 
-    stars = player.state.outcomes().sum(outcome => outcome.stars(0))
-    expect screen.lines().any(line => line.contains("You hoped") and line.contains(" {stars} star"))
+    wins = player.state.outcomes().count(outcome => outcome.winners().has(0))
+    expect screen.lines().any(line => line.contains("You hoped") and line.contains(" {wins} win"))
     expect player.press(" \r1") == screen
     expect player.press("n").contains("Which job")
   }

@@ -1,7 +1,7 @@
 // Choosing your three hopes, one kind at a time, before a game.
 import extra/tui { Frame, Style }
 import ./cards { Card, Future, Kind }
-import ./game { Playmates }
+import ./children { Playmates }
 import ./paint { run }
 import ./playground { Playground }
 import ./ring { Marks }
