@@ -10,7 +10,8 @@ pub const height = 14
 pub fn draw(fortune: Future) -> Frame {
   var paper = Frame.new((width, height))
   paint.outline(edit paper, Area { left: 0, top: 0, width, height }, :double, paint.plain)
-  paint.centered(edit paper, 0, [run(" YOUR FORTUNE ", paint.strong)], width / 2)
+  title = " YOUR FORTUNE "
+  paper.put((width - title.size) / 2, 0, title, paint.strong)
   for at, card in fortune.cards() {
     style = Style { color: paint.color(card.kind) }
     for row, line in faces.picture(card) {
