@@ -12,6 +12,7 @@ pub type Scene = wishing(Wish) | playing(Round)
 pub type App {
   pub scene: Scene,
   pub shows_rules: Bool = true,
+  pub is_leaving: Bool = false,
   pub readonly playmates: Playmates,
   earlier: List<Outcome> = [],
   rng: Rng,
@@ -28,6 +29,8 @@ pub fn App.start_game(edit self, hopes: Future) {
   :wishing(wished) = @scene else panic("a game starts with a wish")
   @scene = :playing(Round.new(Game.new(wished.ground, @playmates, hopes, @rng.next())))
 }
+
+pub fn App.is_mid_game(self) -> Bool { @scene is :playing(current) and not current.game.is_over() }
 
 // Returns how each game has ended, including one whose fortune is just about to be shown.
 pub fn App.outcomes(self) -> List<Outcome> {

@@ -51,6 +51,6 @@ test "a finished game's fortune is printed after the screen has closed" {
 test "a game that's abandoned prints no fortune" {
   run_as_written()
   Stdin.after(1s, "\r1113\r")
-  Stdin.after(60s, "q")
+  Stdin.after(60s, "qy")
   expect main() == 0 and not Stdout.out.contains("YOUR FORTUNE")
 }

@@ -20,13 +20,29 @@ pub fn show(edit state: App) {
       )
     }
 
-    handle_events(edit state)
+    if not state.is_leaving { handle_events(edit state) }
     ui.canvas((edit frame) => {
       frame.put_frame((columns - page_width) / 2, (rows - page_height) / 2, draw(state))
     })
   })
 
-  if ui.is_pressed(:char('q')) { ui.quit() }
+  // Q is just below the keys that pick phrases, so one slip mustn't lose a game.
+  if ui.is_pressed(:char('q')) {
+    if state.is_mid_game() { state.is_leaving = true } else { ui.quit() }
+  }
+
+  if state.is_leaving { ask_before_leaving(edit state) }
+}
+
+fn ask_before_leaving(edit state: App) {
+  ui.dialog("leave", "Go home before your fortune is told?", () => {
+    if ui.is_pressed(:char('y'), help: "go home") { ui.quit() }
+    if ui.is_pressed(:char('n'), help: "keep playing") or ui.is_pressed(:escape) {
+      state.is_leaving = false
+    }
+
+    ui.key_help()
+  })
 }
 
 fn draw(state: App) -> Frame {

@@ -85,6 +85,18 @@ test "the game waits while you read the rules" {
   expect player.watch().contains("Your turn")
 }
 
+test "in the middle of a game, q asks first, and the game waits" {
+  var player = Player.new()
+  _ = player.press("1113\rq ")
+  expect player.watch().contains("Go home") and not player.session.has_quit()
+  expect player.round().game.ground.turns.is_empty()
+
+  _ = player.press(each("n", "\x1b"))
+  expect player.watch().contains("Your turn")
+  _ = player.press("qy")
+  expect player.session.has_quit()
+}
+
 test "q quits on a screen of any size" (columns: u8, rows: u8) {
   var player = Player.new()
   player.session.resize((Int(columns), Int(rows)))
