@@ -21,6 +21,13 @@ pub fn Position.landing(self, move: Move) -> Card { @circle.landing(@rhyme.after
 
 // Returns the card under each beat of the rhyme that this move makes.
 pub fn Position.path(self, move: Move) -> List<Card> {
+  // No beat falls on a card that's out, or on the last of its kind.
+  claim every card in result {
+    @circle.standing.has(card) and @circle.standing.count(other => other.kind == card.kind) >= 2
+  }
+
+  claim result.last() == @landing(move)
+
   count = @rhyme.after(move).count()
   List.filled_by(count.beats, beat => @circle.landing(Count { ..count, beats: beat + 1 }))
 }
@@ -72,6 +79,7 @@ pub fn Playground.play(edit self, move: Move) {
     @position.circle.standing + [(old @position).landing(move)],
     (old @position).circle.standing,
   )
+  claim @position.rhyme == (old @position).rhyme.after(move)
   claim @turns == old @turns + [Turn { seat: old @to_move, before: old @position, move }]
 
   @turns.push(Turn { seat: @to_move, before: @position, move })
