@@ -13,3 +13,17 @@
 5. The children can't peek. They guess my hopes only from the counts that I chose.
 6. The card that I'm shown before I count is the card that goes out.
 7. The children's hopes stay secret until the fortune is told.
+
+## Other rules
+- A count starts from the gap left by the last card out, and its first beat is on the next card that it can touch. A game's first count starts at twelve o'clock.
+- The count runs anticlockwise when the rhyme has an odd number of reversing phrases, wherever they come in it.
+- A game has six phrases. The rhyme opens as "tinker, tailor, astronaut", with four spares that everyone shares. A line that's taken out becomes a spare.
+- You can't pass, or remove the rhyme's only line.
+- The children's hopes are drawn at random, so players may share a hope.
+- You play the same two of the four children until you quit. They differ in memory, suspicion, spite and whimsy.
+- A child names a guess only when one card of a kind is clearly the likeliest, and may name one that's already out. The guesses that break a tie are those after the last count.
+- The children guess at each other's hopes too, and on your turn one may whisper a guess about the other.
+- Players who are level on both stars and secrets share the win.
+- You go first in the first game, and the first turn then passes round.
+- The game waits while the rules are shown, the window is too small, or it's asking whether to quit, which it does only in the middle of a game.
+- Ctrl-C quits at once with exit code 130, and still prints the finished fortunes. Nothing is saved.
