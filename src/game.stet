@@ -3,7 +3,7 @@ import random
 import ./cards { Card, Future }
 import ./children { Playmates }
 import ./gossip { Guess }
-import ./playground { Playground, Seat, seat_count, seats }
+import ./playground { Playground, Seat, Turn, seat_count, seats }
 import ./rhyme { Move }
 
 pub const you: Seat = 0
@@ -57,6 +57,14 @@ pub proof fn children_cannot_peek(game: Game, other: Game) {
 }
 
 pub fn Game.play(edit self, move: Move) {
+  // All that the children learn from a turn is the move itself.
+  claim identical(self, Game { ..old self, ground: @ground })
+  claim @ground.dealt == (old @ground).dealt
+  claim @ground.position == (old @ground).position.after(move)
+  claim @ground.turns
+    == (old @ground).turns
+      + [Turn { seat: (old @ground).to_move, before: (old @ground).position, move }]
+
   // allow(slow-guard): checking the move is a look at fifteen cards, once a turn.
   @ground.play(move)
 }
