@@ -1,4 +1,6 @@
 // The circle of cards, and how a count goes round it.
+part lemmas/circle
+
 import random { Rng }
 import ./cards { Card, Future, Kind }
 
@@ -13,6 +15,8 @@ pub data Count { beats: Beats, direction: Direction }
 pub type Circle { pub readonly standing: List<Card> }
   // No kind is ever wiped out.
   claim every kind in Kind.all { @standing.count(card => card.kind == kind) >= 1 }
+  // No card is there twice, so each has one place.
+  claim @standing.all_distinct(card => card)
 
 // Returns the cards for one game, in the order that they're laid out.
 pub fn deal(edit rng: Rng) -> List<Card> {
@@ -27,6 +31,11 @@ pub fn deal(edit rng: Rng) -> List<Card> {
 
 pub fn Circle.new(dealt: [Card]) -> Circle {
   require every kind in Kind.all { dealt.count(card => card.kind == kind) >= 1 }
+  require every i in 0..dealt.size {
+    every j in 0..i { dealt[i] != dealt[j] }
+  }
+
+  claim result.standing == dealt
 
   Circle { standing: copy dealt }
 }
@@ -46,6 +55,11 @@ pub fn Circle.is_settled(self) -> Bool {
   @counted().is_empty()
 }
 
+// Returns how many beats it takes to pass these cards, when the last of a kind is skipped.
+spec fn Circle.beats_over(self, passed: [Card]) -> Int {
+  passed.count(card => @standing.count(other => other.kind == card.kind) >= 2)
+}
+
 // Returns the card that the count's last beat falls on.
 pub fn Circle.landing(self, count: Count) -> Card {
   require not @is_settled()
@@ -54,6 +68,16 @@ pub fn Circle.landing(self, count: Count) -> Card {
   claim @standing.has(result)
   claim @standing.count(card => card.kind == result.kind) >= 2
 
+  // The beats before the last go round in whole laps, and then over each card between the gap and
+  // this one.
+  claim every at, card in @standing {
+    passed = if count.direction is :clockwise { @standing[..at] } else { @standing[at + 1..] }
+    if card == result {
+      (count.beats - 1) % @beats_over(@standing) == @beats_over(passed)
+    }
+  }
+
+  proof place_among_counted(self)
   counted = @counted()
   steps = (count.beats - 1) % counted.size
   match count.direction {
@@ -69,6 +93,11 @@ pub fn Circle.after(self, count: Count) -> Circle {
   // The card under the last beat goes out, and no other does.
   claim result.standing.size == @standing.size - 1
   claim is_permutation(result.standing + [@landing(count)], @standing)
+
+  // The others keep their order round the circle, starting from the new gap.
+  claim every at, card in @standing {
+    if card == @landing(count) { result.standing == @standing[at + 1..] + @standing[..at] }
+  }
 
   gap = @standing.find(@landing(count)) else panic("a count lands on a standing card")
   Circle { standing: @standing[gap + 1..] + @standing[..gap] }
