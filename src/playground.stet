@@ -26,6 +26,12 @@ pub fn Position.path(self, move: Move) -> List<Card> {
     @circle.standing.has(card) and @circle.standing.count(other => other.kind == card.kind) >= 2
   }
 
+  // Each beat falls where a rhyme that ended there would land.
+  claim result.size == @rhyme.after(move).count().beats
+  claim every at, card in result {
+    card == @circle.landing(Count { ..@rhyme.after(move).count(), beats: at + 1 })
+  }
+
   claim result.last() == @landing(move)
 
   count = @rhyme.after(move).count()
@@ -39,6 +45,14 @@ pub fn Position.after(self, move: Move) -> Position {
 
 // Returns the cards that the player to move could knock out, clockwise.
 pub fn Position.reach(self) -> List<Card> {
+  claim every move: Move {
+    if @allows(move) { result.has(@landing(move)) }
+  }
+
+  claim every card in result {
+    any move in @rhyme.moves() { @landing(move) == card }
+  }
+
   if @circle.is_settled() { return [] }
   landings = @rhyme.moves().map(move => @landing(move))
   @circle.standing.filter(card => landings.has(card))
@@ -59,6 +73,10 @@ pub type Playground {
   claim @turns.size + @position.circle.standing.size == @dealt.size
 
 pub fn Playground.new(dealt: [Card], take opening: Rhyme, first: Seat) -> Playground {
+  // The first count starts just before the first card that was dealt.
+  claim result.dealt == dealt and result.position.circle.standing == dealt
+  claim result.position.rhyme == opening and result.to_move == first and result.turns.is_empty()
+
   Playground {
     dealt,
     position: Position { circle: Circle.new(dealt), rhyme: opening },
@@ -79,6 +97,16 @@ pub fn Playground.play(edit self, move: Move) {
     @position.circle.standing + [(old @position).landing(move)],
     (old @position).circle.standing,
   )
+
+  // The next count starts from its gap, with the other cards in their old order.
+  spec before = (old @position).circle.standing
+  claim every at, card in before {
+    if card == (old @position).landing(move) {
+      @position.circle.standing == before[at + 1..] + before[..at]
+    }
+  }
+
+  claim @to_move == (old @to_move + 1) % 3
   claim @position.rhyme == (old @position).rhyme.after(move)
   claim @turns == old @turns + [Turn { seat: old @to_move, before: old @position, move }]
 

@@ -26,6 +26,11 @@ pub table Phrase | beats: u8 | reverses: Bool | chant: Str {
 pub fn Phrase.syllables(self) -> List<Text> { @chant.split('/').map(syllable => "{syllable}") }
 pub fn Phrase.words(self) -> Text { @syllables().join("") }
 
+const misfits = Phrase.all.filter(phrase => phrase.syllables().size != phrase.beats)
+
+// Every phrase is chanted in as many beats as it counts for.
+pub proof fn beats_are_syllables() { claim misfits.is_empty() }
+
 pub type Move = add(Phrase) | remove(Phrase) | swap(line: Phrase, spare: Phrase)
 
 // The lines are chanted, and the spares lie face up for anyone to use.
@@ -46,11 +51,44 @@ pub fn deal(edit rng: Rng) -> Rhyme {
 }
 
 pub fn Rhyme.count(self) -> Count {
+  // Every line's beats are counted, and each line that reverses turns the whole count round.
+  claim result.beats == @lines.sum(line => Int(line.beats))
+  claim (result.direction is :clockwise) == (@lines.count(line => line.reverses) % 2 == 0)
+
   is_reversed = @lines.count(line => line.reverses) % 2 == 1
   Count {
     beats: @lines.sum(line => Int(line.beats)),
     direction: if is_reversed { :anticlockwise } else { :clockwise },
   }
+}
+
+// A move changes the count by just the phrases that it names, whatever else is in the rhyme.
+pub proof fn a_phrase_always_counts_the_same(rhyme: Rhyme, move: Move) {
+  require rhyme.allows(move)
+
+  spec before = rhyme.count()
+  spec after = rhyme.after(move).count()
+  spec is_turned = after.direction != before.direction
+  claim match move {
+    :add(spare) => after.beats == before.beats + spare.beats and is_turned == spare.reverses
+    :remove(line) => after.beats == before.beats - line.beats and is_turned == line.reverses
+    :swap(line, spare) => after.beats == before.beats - line.beats + spare.beats
+      and is_turned == (line.reverses != spare.reverses)
+  }
+
+  spec lines = rhyme.after(move).lines
+  match move {
+    :add(spare) => same_count(lines, rhyme.lines + [spare])
+    :remove(line) => same_count(lines + [line], rhyme.lines)
+    :swap(line, spare) => same_count(lines + [line], rhyme.lines + [spare])
+  }
+}
+
+proof fn same_count(lines: [Phrase], shuffled: [Phrase]) {
+  require is_permutation(lines, shuffled)
+
+  claim lines.sum(line => Int(line.beats)) == shuffled.sum(line => Int(line.beats))
+  claim lines.count(line => line.reverses) == shuffled.count(line => line.reverses)
 }
 
 pub fn Rhyme.allows(self, move: Move) -> Bool {
@@ -64,7 +102,12 @@ pub fn Rhyme.allows(self, move: Move) -> Bool {
 pub fn Rhyme.moves(self) -> List<Move> {
   // Nobody is ever stuck.
   claim result.size > 0
+
+  // It lists every move that's allowed, and no other.
   claim every move in result { @allows(move) }
+  claim every move: Move {
+    if @allows(move) { result.has(move) }
+  }
 
   var moves = @spares.map(spare => Move.add(spare))
   if @lines.size > 1 { moves += @lines.map(line => Move.remove(line)) }
