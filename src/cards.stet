@@ -33,7 +33,12 @@ pub data Future { job: Card, home: Card, pet: Card }
   where job.kind == :job and home.kind == :home and pet.kind == :pet
 
 pub fn Future.cards(self) -> List<Card> { [@job, @home, @pet] }
-pub fn Future.has(self, card: Card) -> Bool { card == @job or card == @home or card == @pet }
+
+pub fn Future.has(self, card: Card) -> Bool {
+  claim result == @cards().has(card)
+
+  card == @job or card == @home or card == @pet
+}
 
 // Returns every future that these cards can make.
 pub fn futures(cards: [Card]) -> List<Future> {

@@ -24,3 +24,20 @@ test "a hope shows whether it came true, and whether it was kept secret" {
   expect jobs == ["★ (Spy)", "★  Spy", "✗ (Baker)"]
   expect verdict(outcome, ["You", "Mina", "Otis"]) == "You win, by keeping more secrets!"
 }
+
+test "each player's row has their own hopes, and their wins so far" {
+  mixed = Future { job: :wizard, home: :igloo, pet: :frog }
+  caught = Guess { guesser: 1, about: 2, card: :frog, percent: 50 }
+  latest = Outcome { fortune: lucky, hopes: [unlucky, lucky, mixed], guesses: [caught] }
+  earlier = Outcome { fortune: lucky, hopes: [unlucky, lucky, lucky] }
+  var page = paint.new_page()
+  draw(edit page, ["You", "Mina", "Otis"], latest, [earlier, latest])
+
+  rows = page.text().lines().map(line => line.words().list().join(" "))
+  expect rows[verdict_row] == "Mina wins!"
+  expect rows[verdict_row + 2..verdict_row + 5] == [
+    "You hoped for ✗ (Baker) ✗ (Old Boot) ✗ (Owl) 0 wins",
+    "Mina hoped for ★ (Spy) ★ (Igloo) ★ (Cat) 2 wins",
+    "Otis hoped for ✗ (Wizard) ★ (Igloo) ✗ Frog 1 win",
+  ]
+}

@@ -30,18 +30,46 @@ pub fn Game.new(ground: Playground, playmates: Playmates, your_hopes: Future, se
   // Your hopes leave no trace on anything that the children are given.
   claim result.ground == ground and result.playmates == playmates
   claim result.secrets == draw_secrets(ground.dealt, seed)
+  claim result.your_hopes == your_hopes
 
   Game { ground, playmates, your_hopes, secrets: draw_secrets(ground.dealt, seed) }
 }
 
 // Returns the players' names, by seat.
-pub fn Game.names(self) -> List<Text> { ["You", @playmates[0].title, @playmates[1].title] }
+pub fn Game.names(self) -> List<Text> {
+  claim result.size == seat_count and result[you] == "You"
+  claim every seat in 1..seat_count { result[seat] == @playmates[seat - 1].title }
+
+  ["You", @playmates[0].title, @playmates[1].title]
+}
+
+// Returns the hopes that the player in this seat plays for, and is scored on.
+spec fn Game.hopes_of(self, seat: Seat) -> Future {
+  if seat == you { @your_hopes } else { @secrets.hopes[seat - 1] }
+}
 
 pub fn Game.is_over(self) -> Bool { @ground.position.circle.is_settled() }
 
 // Returns the move of the child whose turn it is.
 pub fn Game.child_move(self) -> Move {
   require @ground.to_move != you and not @is_over()
+
+  // The child in that seat chooses it, for the hopes that they'll be scored on.
+  claim before children.Child.choose(child, seen, hopes, _) {
+    child == @playmates[@ground.to_move - 1]
+      and seen == @ground
+      and hopes == @hopes_of(@ground.to_move)
+  }
+
+  claim children.Child.choose returned result
+
+  // They only knock out one of those hopes if every move would.
+  spec position = @ground.position
+  spec own = @hopes_of(@ground.to_move)
+  claim position.allows(result)
+  claim if own.has(position.landing(result)) {
+    every move in position.rhyme.moves() { own.has(position.landing(move)) }
+  }
 
   at = @ground.to_move - 1
   var fancies = random.stream(@secrets.fancy_seed, @ground.turns.size)
@@ -76,6 +104,15 @@ pub data Outcome { fortune: Future, hopes: [Future; seat_count], guesses: List<G
 pub fn Game.outcome(self) -> Outcome? {
   claim (result is not none) == @is_over()
 
+  // Everyone is scored on their own hopes, against the survivors and the children's last guesses.
+  claim if result is some(outcome) {
+    (every seat: Seat { outcome.hopes[seat] == @hopes_of(seat) })
+      and (every card: Card {
+        outcome.fortune.has(card) == @ground.position.circle.standing.has(card)
+      })
+      and outcome.guesses == gossip.guesses(@ground, @playmates)
+  }
+
   if not @is_over() { return none }
   Outcome {
     fortune: @ground.position.circle.fortune(),
@@ -85,6 +122,12 @@ pub fn Game.outcome(self) -> Outcome? {
 }
 
 pub fn Outcome.stars(self, seat: Seat) -> Size {
+  spec hoped = @hopes[seat]
+  claim result
+    == Int(hoped.job == @fortune.job)
+      + Int(hoped.home == @fortune.home)
+      + Int(hoped.pet == @fortune.pet)
+
   @hopes[seat].cards().count(card => @fortune.has(card))
 }
 
@@ -93,6 +136,11 @@ pub fn Outcome.was_guessed(self, seat: Seat, hope: Card) -> Bool {
 }
 
 pub fn Outcome.secrets_kept(self, seat: Seat) -> Size {
+  spec hoped = @hopes[seat]
+  claim result == [hoped.job, hoped.home, hoped.pet].count(hope => every guess in @guesses {
+    guess.about != seat or guess.card != hope
+  })
+
   @hopes[seat].cards().count(hope => not @was_guessed(seat, hope))
 }
 
@@ -100,5 +148,16 @@ pub fn Outcome.secrets_kept(self, seat: Seat) -> Size {
 fn Outcome.score(self, seat: Seat) -> (Size, Size) { (@stars(seat), @secrets_kept(seat)) }
 
 pub fn Outcome.winners(self) -> List<Seat> {
+  // You win unless someone has more stars, or as many stars and more secrets.
+  claim every seat: Seat {
+    result.has(seat) == not any other in seats {
+      @stars(other) > @stars(seat)
+        or (@stars(other) == @stars(seat) and @secrets_kept(other) > @secrets_kept(seat))
+    }
+  }
+
+  // Somebody always wins, and nobody wins twice.
+  claim result.size > 0 and result.all_distinct(seat => seat)
+
   seats.filter(seat => seats.all(other => @score(other) <= @score(seat)))
 }

@@ -147,3 +147,21 @@ test "the most stars win, then the most secrets kept, and a tie after that is sh
   expect Outcome { fortune, hopes: [one, nothing, nothing], guesses: [caught] }.winners() == [0]
   expect Outcome { fortune, hopes: [nothing; 3], guesses: [caught] }.winners() == [1, 2]
 }
+
+test "each child is scored on the hopes that they protected" (seed: u16) {
+  game = played(seed, :careless)
+  outcome = game.outcome() else panic("the game is over")
+  expect outcome.hopes[you] == game.your_hopes
+  for turn in game.ground.turns.filter(turn => turn.seat != you) {
+    own = outcome.hopes[turn.seat]
+    expect not own.has(turn.knocked_out()) or turn.before.reach().all(card => own.has(card))
+  }
+}
+
+test "a child still moves when every count would cost them a hope" {
+  ground = Playground.new([:tinker, :spy, :tailor, :boot, :owl, :cat], rhyme.Rhyme.new([]), 1)
+  expect ground.position.reach() == [:tailor, :owl]
+  var fancies = random.new(1)
+  move = Child.mina.choose(ground, Future { job: :tailor, home: :boot, pet: :owl }, edit fancies)
+  expect ground.position.allows(move)
+}
