@@ -26,8 +26,32 @@ pub fn App.new(seed: u64) -> App {
 }
 
 pub fn App.start_game(edit self, hopes: Future) {
+  // You play for what you chose, with the cards and the children that you were shown.
+  claim old @scene is :wishing(shown)
+    and @scene is :playing(current)
+    and current.game.your_hopes == hopes
+    and current.game.ground == shown.ground
+    and current.game.playmates == @playmates
+
   :wishing(wished) = @scene else panic("a game starts with a wish")
   @scene = :playing(Round.new(Game.new(wished.ground, @playmates, hopes, @rng.next())))
+}
+
+// Your choice of hopes changes nothing else about a game, such as the children's hopes or fancies.
+pub fn wishing_tells_nothing(app: App, hopes: Future, other_hopes: Future) -> ProofOnly<Bool> {
+  require app.scene is :wishing(_)
+
+  claim result
+
+  var first = copy app, second = copy app
+  first.start_game(hopes)
+  second.start_game(other_hopes)
+  proof_only(
+    first.scene is :playing(one)
+      and second.scene is :playing(other)
+      and one.game.is_same_but_for_your_hopes(other.game)
+      and first.rng == second.rng
+  )
 }
 
 pub fn App.is_mid_game(self) -> Bool { @scene is :playing(current) and not current.game.is_over() }

@@ -76,22 +76,31 @@ pub fn Game.child_move(self) -> Move {
   @playmates[at].choose(@ground, @secrets.hopes[at], edit fancies)
 }
 
+pub spec fn Game.is_same_but_for_your_hopes(self, other: Game) -> Bool {
+  identical(other, Game { ..self, your_hopes: other.your_hopes })
+}
+
 // If you'd hoped for anything else, and chosen the same counts, a child would make the same move.
 pub proof fn children_cannot_peek(game: Game, other: Game) {
-  require identical(other, Game { ..game, your_hopes: other.your_hopes })
+  require game.is_same_but_for_your_hopes(other)
   require game.ground.to_move != you and not game.is_over()
 
   claim game.child_move() == other.child_move()
 }
 
+// Returns whether this game is `before` with one more turn, and nothing else changed.
+pub spec fn Game.follows(self, before: Game, move: Move) -> Bool {
+  was = before.ground
+  identical(self, Game { ..before, ground: @ground })
+    and @ground.dealt == was.dealt
+    and @ground.position == was.position.after(move)
+    and @ground.to_move == playground.seat_after(was.to_move)
+    and @ground.turns == was.turns + [Turn { seat: was.to_move, before: was.position, move }]
+}
+
 pub fn Game.play(edit self, move: Move) {
   // All that the children learn from a turn is the move itself.
-  claim identical(self, Game { ..old self, ground: @ground })
-  claim @ground.dealt == (old @ground).dealt
-  claim @ground.position == (old @ground).position.after(move)
-  claim @ground.turns
-    == (old @ground).turns
-      + [Turn { seat: (old @ground).to_move, before: (old @ground).position, move }]
+  claim @follows(old self, move)
 
   // allow(slow-guard): checking the move is a look at fifteen cards, once a turn.
   @ground.play(move)

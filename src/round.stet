@@ -40,8 +40,39 @@ pub type Round {
 }
   // The guesses are never stale, and are made from nothing but the playground.
   claim @guesses == gossip.guesses(@game.ground, @game.playmates)
+  // You choose only on your turn, every move is allowed, and a result is that of the latest count.
+  claim match @stage {
+    :choosing(_) => @game.ground.to_move == you and not @game.is_over()
+    :chanting(move, _) => @game.ground.position.allows(move)
+    :counted(turn) => @game.ground.turns.last() == turn
+    :over(outcome) => @game.outcome() == outcome
+  }
+  // A child chants the move that they chose, which `children_cannot_peek` is about.
+  claim if @stage is :chanting(move, _) and @game.ground.to_move != you {
+    move == @game.child_move()
+  }
+  // The game changes only when a chant ends, and then by the move that was chanted.
+  claim every method {
+    match (old @stage, @stage) {
+      (:chanting(move, _), :chanting(still, _)) => still == move and identical(@game, old @game)
+      (:chanting(move, _), :counted(_)) => @game.follows(old @game, move)
+      (:chanting(_, _), _) => false
+      else => identical(@game, old @game)
+    }
+  }
+  // You chant only the move that you proposed.
+  claim every method {
+    if old @stage is not :chanting(_, _)
+        and @stage is :chanting(move, _)
+        and @game.ground.to_move == you {
+      (old self).proposal() == move
+    }
+  }
 
 pub fn Round.new(take game: Game) -> Round {
+  claim identical(result.game, game)
+  claim if game.ground.to_move == you { result.stage is not :chanting(_, _) }
+
   stage = next_stage(game)
   guesses = gossip.guesses(game.ground, game.playmates)
   Round { game, stage, guesses }
@@ -105,11 +136,15 @@ fn next_in<T: Equal + Copy>(items: [T], current: T?) -> T {
 }
 
 pub fn Round.confirm(edit self) {
+  claim if (old self).proposal() is some(move) { @stage == :chanting(move, 1) }
+
   if @proposal() is some(move) { @stage = :chanting(move, 1) }
 }
 
 // Returns how long to wait before `advance`, or none if it's waiting for you.
 pub fn Round.pause(self) -> Duration? {
+  claim (result is none) == (@stage is :choosing(_) | :over(_))
+
   match @stage {
     :choosing(_) | :over(_) => none
     :chanting(_, 0) => 1800ms
@@ -121,6 +156,14 @@ pub fn Round.pause(self) -> Duration? {
 fn Round.beats(self, move: Move) -> Int { @position().rhyme.after(move).count().beats }
 
 pub fn Round.advance(edit self) {
+  // Every beat is chanted, and then the game goes on.
+  claim match old @stage {
+    :chanting(move, said) if said < (old self).beats(move) => @stage == :chanting(move, said + 1)
+    :chanting(_, _) => @stage is :counted(_)
+    :counted(_) => @stage is not :counted(_)
+    :choosing(_) | :over(_) => @stage == old @stage
+  }
+
   if @stage is :chanting(move, beats_said) and beats_said < @beats(move) {
     @stage = :chanting(move, beats_said + 1)
   } else {

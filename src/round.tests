@@ -59,3 +59,14 @@ test "a card goes out only after every beat, and then the next child moves" {
   round.advance()
   expect round.stage == :chanting(round.game.child_move(), 0)
 }
+
+test "the only line can't be proposed for removal, but can be swapped" {
+  var game = fixtures.new_game(first: 2)
+  game.play(:remove(:astronaut))
+  var round = Round.new(game)
+  round.pick(1)
+  round.confirm()
+  expect round.proposal() is none and round.stage is :choosing(_)
+  round.pick(2)
+  expect round.proposal() == :swap(:tinker_tailor, :pop)
+}
