@@ -1,29 +1,31 @@
 // Draws a game in progress: the circle, the rhyme, what's happening and who's playing.
 import extra/tui { Frame, Run }
-import ./cards { Card, Kind }
-import ./game { Game, you }
+import ./cards { Card, Future, Kind }
+import ./game { you }
+import ./gossip { Guess }
 import ./paint { card_name, run }
 import ./playground { Seat, Turn, seat_after, seats }
 import ./rhyme { Move }
 import ./ring { Marks }
-import ./round { Round, Selection, selection_for }
+import ./sight { Selection, Sight, selection_for }
 import ./slate
 
 const news_row = 17
 const players_row = 20
 
-pub fn draw(edit page: Frame, current: Round) {
-  match current.stage {
-    :choosing(_) if current.proposal() is some(move) => draw_proposal(edit page, current, move)
-    :choosing(selection) => draw_prompt(edit page, current, selection)
-    :chanting(move, beats_said) => draw_chant(edit page, current, move, beats_said)
-    :counted(turn) => draw_result(edit page, current.game, turn)
-    :over(_) => panic("a game that's over has no board")
+// `hopes` are yours.
+pub fn draw(edit page: Frame, seen: Sight, hopes: Future, guesses: [Guess]) {
+  match seen.stage {
+    :choosing(_) if seen.proposal() is some(move) => draw_proposal(edit page, seen, hopes, move)
+    :choosing(selection) => draw_prompt(edit page, seen, hopes, guesses, selection)
+    :chanting(move, beats_said) => draw_chant(edit page, seen, hopes, guesses, move, beats_said)
+    :counted(turn) => draw_result(edit page, seen, hopes, turn)
+    :over => panic("a game that's over has no board")
   }
 
-  draw_your_hopes(edit page, current.game)
-  for seat in seats[1..] { draw_guesses(edit page, current, seat) }
-  if current.stage is :choosing(_) {
+  draw_your_hopes(edit page, seen, hopes)
+  for seat in seats[1..] { draw_guesses(edit page, seen, guesses, seat) }
+  if seen.stage is :choosing(_) {
     paint.key_help(edit page, [
       ("1-6", "pick"),
       ("←→", "aim"),
@@ -37,9 +39,9 @@ pub fn draw(edit page: Frame, current: Round) {
   }
 }
 
-fn draw_ring(edit page: Frame, played: Game, take marks: Marks) {
-  marks.hopes = played.your_hopes.cards()
-  ring.draw(edit page, played.ground, played.names(), marks)
+fn draw_ring(edit page: Frame, seen: Sight, hopes: Future, take marks: Marks) {
+  marks.hopes = hopes.cards()
+  ring.draw(edit page, seen.ground, seen.names(), marks)
 }
 
 fn draw_news(edit page: Frame, headline: [Run], detail: [Run] = []) {
@@ -47,10 +49,15 @@ fn draw_news(edit page: Frame, headline: [Run], detail: [Run] = []) {
   paint.centered(edit page, news_row + 1, detail)
 }
 
-fn draw_prompt(edit page: Frame, current: Round, selection: Selection) {
-  played = current.game
-  position = played.ground.position
-  draw_ring(edit page, played, Marks { in_reach: position.reach() })
+fn draw_prompt(
+  edit page: Frame,
+  seen: Sight,
+  hopes: Future,
+  guesses: [Guess],
+  selection: Selection,
+) {
+  position = seen.ground.position
+  draw_ring(edit page, seen, hopes, Marks { in_reach: position.reach() })
   slate.draw_phrases(edit page, position.rhyme, selection, position.rhyme.count())
   advice = if selection.line is none {
     "Pick a spare to add, a line to remove, or one of each to swap."
@@ -58,15 +65,15 @@ fn draw_prompt(edit page: Frame, current: Round, selection: Selection) {
     "The rhyme needs at least one line. Pick a spare to swap in."
   }
 
-  draw_news(edit page, [run("Your turn. ", paint.strong), run(advice)], whisper(current))
+  draw_news(edit page, [run("Your turn. ", paint.strong), run(advice)], whisper(seen, guesses))
 }
 
 // One child tells on the other, with their surest guess about a card that you could still spoil.
-fn whisper(current: Round) -> List<Run> {
-  counted = current.position().circle.counted()
-  tales = current.guesses.filter(guess => guess.about != you and counted.has(guess.card))
+fn whisper(seen: Sight, guesses: [Guess]) -> List<Run> {
+  counted = seen.ground.position.circle.counted()
+  tales = guesses.filter(guess => guess.about != you and counted.has(guess.card))
   tale = tales.max_by(guess => guess.percent) else return []
-  names = current.game.names()
+  names = seen.names()
   [
     run("{names[tale.guesser]} whispers, “I think {names[tale.about]} wants the "),
     card_name(tale.card),
@@ -74,45 +81,47 @@ fn whisper(current: Round) -> List<Run> {
   ]
 }
 
-fn draw_proposal(edit page: Frame, current: Round, move: Move) {
-  position = current.position()
+fn draw_proposal(edit page: Frame, seen: Sight, hopes: Future, move: Move) {
+  position = seen.ground.position
   next = position.after(move)
   target = position.landing(move)
   threatened = next.reach()
-  draw_ring(edit page, current.game, Marks {
-    finger: target,
-    path: position.path(move),
-    threatened,
-  })
+  draw_ring(edit page, seen, hopes, Marks { finger: target, path: position.path(move), threatened })
 
   slate.draw_phrases(edit page, position.rhyme, selection_for(move), next.rhyme.count())
 
-  var headline = [run("This count knocks out ")] + mention(target, current.game) + [run(".")]
-  ways = current.ways_to(target).size
+  var headline = [run("This count knocks out ")] + mention(target, hopes) + [run(".")]
+  ways = position.ways_to(target).size
   if ways > 1 {
     headline.push(run(" There are {ways} ways to land there.", paint.faint))
   }
 
-  draw_news(edit page, headline, warning(current.game, threatened))
+  draw_news(edit page, headline, warning(seen, hopes, threatened))
 }
 
 // Says which of your hopes the next child could knock out.
-fn warning(played: Game, threatened: [Card]) -> List<Run> {
+fn warning(seen: Sight, hopes: Future, threatened: [Card]) -> List<Run> {
   if threatened.is_empty() { return [run("It's the last count of the game.")] }
-  child = played.names()[seat_after(you)]
-  at_risk = played.your_hopes.cards().filter(card => threatened.has(card))
+  child = seen.names()[seat_after(you)]
+  at_risk = hopes.cards().filter(card => threatened.has(card))
   reach = [run("Then {child} can reach each "), run("!", paint.danger)]
   if at_risk.is_empty() { return reach + [run(" card, but none of your hopes.")] }
   titles = at_risk.map(card => card.title).join(", ")
   reach + [run(" card. "), run("Mind your {titles}!", paint.danger)]
 }
 
-fn draw_chant(edit page: Frame, current: Round, move: Move, beats_said: Size) {
-  played = current.game
-  position = played.ground.position
+fn draw_chant(
+  edit page: Frame,
+  seen: Sight,
+  hopes: Future,
+  guesses: [Guess],
+  move: Move,
+  beats_said: Size,
+) {
+  position = seen.ground.position
   chanted = position.rhyme.after(move)
   path = copy position.path(move)[..beats_said]
-  draw_ring(edit page, played, Marks { finger: path.last(), path })
+  draw_ring(edit page, seen, hopes, Marks { finger: path.last(), path })
   if beats_said == 0 {
     slate.draw_phrases(edit page, position.rhyme, selection_for(move), chanted.count())
   } else {
@@ -121,41 +130,37 @@ fn draw_chant(edit page: Frame, current: Round, move: Move, beats_said: Size) {
 
   draw_news(
     edit page,
-    deed(played.names()[played.ground.to_move], move),
-    taunt(current, position.landing(move)),
+    deed(seen.names()[seen.ground.to_move], move),
+    taunt(seen, guesses, position.landing(move)),
   )
 }
 
 // A child crows when they're aiming at what they take to be someone's hope.
-fn taunt(current: Round, target: Card) -> List<Run> {
-  speaker = current.game.ground.to_move
-  hunch = current.guesses.first_where(guess => guess.guesser == speaker and guess.card == target)
-    else return []
-  who_wants = if hunch.about == you {
-    "you want"
-  } else {
-    "{current.game.names()[hunch.about]} wants"
-  }
+fn taunt(seen: Sight, guesses: [Guess], target: Card) -> List<Run> {
+  speaker = seen.ground.to_move
+  hunch =
+    guesses.first_where(guess => guess.guesser == speaker and guess.card == target) else return []
+  who_wants = if hunch.about == you { "you want" } else { "{seen.names()[hunch.about]} wants" }
 
   [
     run("“I bet {who_wants} that "),
     card_name(target),
-    run(". {current.game.playmates[speaker - 1].taunt()}”"),
+    run(". {seen.playmates[speaker - 1].taunt()}”"),
   ]
 }
 
-fn draw_result(edit page: Frame, played: Game, turn: Turn) {
-  position = played.ground.position
-  draw_ring(edit page, played, Marks {})
+fn draw_result(edit page: Frame, seen: Sight, hopes: Future, turn: Turn) {
+  position = seen.ground.position
+  draw_ring(edit page, seen, hopes, Marks {})
   slate.draw_chant(edit page, position.rhyme, position.rhyme.count().beats)
 
   out = turn.knocked_out()
-  var detail = [run("Out goes ")] + mention(out, played) + [run("!")]
+  var detail = [run("Out goes ")] + mention(out, hopes) + [run("!")]
   if cards.of_kind(position.circle.standing, out.kind) is [survivor] {
-    detail += [run(" That makes ")] + mention(survivor, played) + [run(" safe.")]
+    detail += [run(" That makes ")] + mention(survivor, hopes) + [run(" safe.")]
   }
 
-  draw_news(edit page, deed(played.names()[turn.seat], turn.move), detail)
+  draw_news(edit page, deed(seen.names()[turn.seat], turn.move), detail)
 }
 
 fn deed(name: Str, move: Move) -> List<Run> {
@@ -168,20 +173,17 @@ fn deed(name: Str, move: Move) -> List<Run> {
   [run(name, paint.strong), run(" {change}")]
 }
 
-fn mention(card: Card, played: Game) -> List<Run> {
-  [
-    if played.your_hopes.has(card) { run("your own ♥ ", paint.hope) } else { run("the ") },
-    card_name(card),
-  ]
+fn mention(card: Card, hopes: Future) -> List<Run> {
+  [if hopes.has(card) { run("your own ♥ ", paint.hope) } else { run("the ") }, card_name(card)]
 }
 
 // Each kind has a column in the players' rows.
 fn column(kind: Kind) -> Int { 28 + 17 * Int(kind) }
 
-fn draw_your_hopes(edit page: Frame, played: Game) {
+fn draw_your_hopes(edit page: Frame, seen: Sight, hopes: Future) {
   page.put(2, players_row, "♥ You secretly hope for", paint.hope)
-  circle = played.ground.position.circle
-  for card in played.your_hopes.cards() {
+  circle = seen.ground.position.circle
+  for card in hopes.cards() {
     runs = if circle.standing.has(card) {
       [card_name(card), run(if circle.is_safe(card) { " ★" } else { "" }, paint.hope)]
     } else {
@@ -192,13 +194,13 @@ fn draw_your_hopes(edit page: Frame, played: Game) {
   }
 }
 
-fn draw_guesses(edit page: Frame, current: Round, seat: Seat) {
+fn draw_guesses(edit page: Frame, seen: Sight, guesses: [Guess], seat: Seat) {
   row = players_row + seat
-  page.put_row(4, row, [run(current.game.names()[seat], paint.strong), run(" bets you want")])
-  theirs = current.guesses.filter(guess => guess.guesser == seat and guess.about == you)
+  page.put_row(4, row, [run(seen.names()[seat], paint.strong), run(" bets you want")])
+  theirs = guesses.filter(guess => guess.guesser == seat and guess.about == you)
   for kind in Kind.all {
     runs: List<Run> = if theirs.first_where(guess => guess.card.kind == kind) is some(named) {
-      is_standing = current.position().circle.standing.has(named.card)
+      is_standing = seen.ground.position.circle.standing.has(named.card)
       title = if is_standing {
         card_name(named.card)
       } else {

@@ -1,9 +1,10 @@
 import extra/term_ui as ui
 import ./fixtures
+import ./round { Round }
 
 fn drawn(current: Round) -> Frame {
   var page = paint.new_page()
-  draw(edit page, current)
+  draw(edit page, current.sight(), current.game.your_hopes, current.guesses)
   page
 }
 
@@ -26,9 +27,9 @@ test "a proposal shows its count and its landing, and warns you off your own hop
 }
 
 test "a proposal says which of your hopes the next child could reach" {
-  played = fixtures.new_game()
-  expect warning(played, [:cat, :dragon]).last()?.text == "Mind your Dragon!"
-  expect warning(played, [:cat]).last()?.text == " card, but none of your hopes."
+  seen = Round.new(fixtures.new_game()).sight()
+  expect warning(seen, fixtures.hopes, [:cat, :dragon]).last()?.text == "Mind your Dragon!"
+  expect warning(seen, fixtures.hopes, [:cat]).last()?.text == " card, but none of your hopes."
 }
 
 test "each beat lights a syllable and a card" {
@@ -59,7 +60,8 @@ fn play_round(edit current: Round) {
 
 test "each child's guesses about you are on their row, and one about a child is whispered" {
   var current = Round.new(fixtures.new_game())
-  expect drawn(current).text().count("no idea") == 6 and whisper(current).is_empty()
+  expect drawn(current).text().count("no idea") == 6
+    and whisper(current.sight(), current.guesses).is_empty()
 
   for _ in 0..2 { play_round(edit current) }
   text = drawn(current).text()
@@ -78,13 +80,15 @@ test "a child taunts you only about a card that they've guessed" {
   play_round(edit current)
   current.aim(:clockwise)
   current.confirm()
-  for card in Card.all { expect taunt(current, card).is_empty() }
+  for card in Card.all {
+    expect taunt(current.sight(), current.guesses, card).is_empty()
+  }
 
   for _ in 0..2 { current.skip() }
   guessed = current.guesses.filter(guess => guess.guesser == 1 and guess.about == you)
   expect guessed.size > 0
   for card in Card.all {
-    said = taunt(current, card).map(part => part.text).join("")
+    said = taunt(current.sight(), current.guesses, card).map(part => part.text).join("")
     expect (said == "“I bet you want that {card.title}. I've been watching.”")
       == guessed.any(guess => guess.card == card)
   }

@@ -35,14 +35,6 @@ pub fn Game.new(ground: Playground, playmates: Playmates, your_hopes: Future, se
   Game { ground, playmates, your_hopes, secrets: draw_secrets(ground.dealt, seed) }
 }
 
-// Returns the players' names, by seat.
-pub fn Game.names(self) -> List<Text> {
-  claim result.size == seat_count and result[you] == "You"
-  claim every seat in 1..seat_count { result[seat] == @playmates[seat - 1].title }
-
-  ["You", @playmates[0].title, @playmates[1].title]
-}
-
 // Returns the hopes that the player in this seat plays for, and is scored on.
 spec fn Game.hopes_of(self, seat: Seat) -> Future {
   if seat == you { @your_hopes } else { @secrets.hopes[seat - 1] }

@@ -58,6 +58,10 @@ pub fn Position.reach(self) -> List<Card> {
   @circle.standing.filter(card => landings.has(card))
 }
 
+pub fn Position.ways_to(self, card: Card) -> List<Move> {
+  @rhyme.moves().filter(move => @landing(move) == card)
+}
+
 // A count that someone chose. `before` shows what else they could have chosen.
 pub data Turn { seat: Seat, before: Position, move: Move }
 

@@ -1,37 +1,10 @@
 // A game as it's played out: trying moves on your turn, and chanting each count a beat at a time.
-import ./cards { Card }
 import ./circle { Direction }
-import ./game { Game, Outcome, you }
+import ./game { Game, you }
 import ./gossip { Guess }
-import ./playground { Position, Turn }
+import ./playground { Position }
 import ./rhyme { Move, Phrase }
-
-// The phrases that you've picked. A line alone is removed, a spare is added, and both are swapped.
-pub data Selection { line: Phrase? = none, spare: Phrase? = none }
-
-pub fn selection_for(move: Move) -> Selection {
-  match move {
-    :add(spare) => Selection { spare }
-    :remove(line) => Selection { line }
-    :swap(line, spare) => Selection { line, spare }
-  }
-}
-
-fn Selection.move(self) -> Move? {
-  match (@line, @spare) {
-    (some(line), some(spare)) => :swap(line, spare)
-    (some(line), none) => :remove(line)
-    (none, some(spare)) => :add(spare)
-    (none, none) => none
-  }
-}
-
-pub type Stage =
-  | choosing(Selection)
-  // The move isn't played until its last beat has been chanted.
-  | chanting(move: Move, beats_said: Size)
-  | counted(Turn)
-  | over(Outcome)
+import ./sight { Selection, Sight, Stage, selection_for }
 
 pub type Round {
   pub readonly game: Game,
@@ -45,7 +18,7 @@ pub type Round {
     :choosing(_) => @game.ground.to_move == you and not @game.is_over()
     :chanting(move, _) => @game.ground.position.allows(move)
     :counted(turn) => @game.ground.turns.last() == turn
-    :over(outcome) => @game.outcome() == outcome
+    :over => @game.is_over()
   }
   // A child chants the move that they chose, which `children_cannot_peek` is about.
   claim if @stage is :chanting(move, _) and @game.ground.to_move != you {
@@ -79,18 +52,18 @@ pub fn Round.new(take game: Game) -> Round {
 }
 
 fn next_stage(game: Game) -> Stage {
-  if game.outcome() is some(outcome) { return :over(outcome) }
+  if game.is_over() { return :over }
   if game.ground.to_move == you { :choosing(Selection {}) } else { :chanting(game.child_move(), 0) }
 }
 
 pub fn Round.position(self) -> read Position { @game.ground.position }
 
-// Returns the move that `confirm` would make.
-pub fn Round.proposal(self) -> Move? {
-  :choosing(selection) = @stage else return none
-  move = try selection.move()
-  if @position().allows(move) { move } else { none }
+pub fn Round.sight(self) -> Sight {
+  Sight { ground: @game.ground, playmates: @game.playmates, stage: @stage }
 }
+
+// Returns the move that `confirm` would make.
+pub fn Round.proposal(self) -> Move? { @stage.proposal(@position()) }
 
 // Picks a phrase, or puts it back. The lines are numbered from 1, and then the spares.
 pub fn Round.pick(edit self, number: Int) {
@@ -116,17 +89,14 @@ pub fn Round.aim(edit self, direction: Direction) {
   var targets = @position().reach()
   if direction is :anticlockwise { targets.reverse() }
   target = next_in(targets, @proposal().map(move => @position().landing(move)))
-  @stage = :choosing(selection_for(@ways_to(target)[0]))
+  @stage = :choosing(selection_for(@position().ways_to(target)[0]))
 }
 
 // Proposes another move that lands on the same card, and so leaves a different rhyme behind.
 pub fn Round.try_another_way(edit self) {
   move = @proposal() else return
-  @stage = :choosing(selection_for(next_in(@ways_to(@position().landing(move)), move)))
-}
-
-pub fn Round.ways_to(self, card: Card) -> List<Move> {
-  @position().rhyme.moves().filter(move => @position().landing(move) == card)
+  ways = @position().ways_to(@position().landing(move))
+  @stage = :choosing(selection_for(next_in(ways, move)))
 }
 
 // Returns the item after `current`, going round, or else the first.
@@ -143,10 +113,10 @@ pub fn Round.confirm(edit self) {
 
 // Returns how long to wait before `advance`, or none if it's waiting for you.
 pub fn Round.pause(self) -> Duration? {
-  claim (result is none) == (@stage is :choosing(_) | :over(_))
+  claim (result is none) == (@stage is :choosing(_) | :over)
 
   match @stage {
-    :choosing(_) | :over(_) => none
+    :choosing(_) | :over => none
     :chanting(_, 0) => 1800ms
     :chanting(move, beats_said) => if beats_said < @beats(move) { 280ms } else { 800ms }
     :counted(_) => 1500ms
@@ -161,7 +131,7 @@ pub fn Round.advance(edit self) {
     :chanting(move, said) if said < (old self).beats(move) => @stage == :chanting(move, said + 1)
     :chanting(_, _) => @stage is :counted(_)
     :counted(_) => @stage is not :counted(_)
-    :choosing(_) | :over(_) => @stage == old @stage
+    :choosing(_) | :over => @stage == old @stage
   }
 
   if @stage is :chanting(move, beats_said) and beats_said < @beats(move) {
@@ -174,7 +144,7 @@ pub fn Round.advance(edit self) {
 // Goes straight on to the next stage.
 pub fn Round.skip(edit self) {
   match @stage {
-    :choosing(_) | :over(_) => {}
+    :choosing(_) | :over => {}
     :chanting(move, _) => {
       @game.play(move)
       @guesses = gossip.guesses(@game.ground, @game.playmates)

@@ -1,4 +1,5 @@
 import ./fixtures
+import ./cards
 
 fn after_picking(numbers: [Int]) -> Round {
   var round = Round.new(fixtures.new_game())
@@ -25,7 +26,7 @@ test "your turn waits until you've confirmed a move" {
 
 test "aiming visits each card in reach, in order round the circle" {
   direction = each(Direction.all)
-  var round = after_picking([]), visited = List<Card>()
+  var round = after_picking([]), visited = List<cards.Card>()
   reach = round.position().reach()
   for _ in 0..2 * reach.size {
     round.aim(direction)

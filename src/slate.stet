@@ -3,7 +3,7 @@ import extra/tui { Frame, Run, Style }
 import ./circle { Count }
 import ./paint { run }
 import ./rhyme { Phrase, Rhyme }
-import ./round { Selection }
+import ./sight { Selection }
 
 const left = 20
 const top = 4

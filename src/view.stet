@@ -55,12 +55,30 @@ fn draw(state: App) -> Frame {
   page.put(0, 0, "Tinker, Tailor, Astronaut", paint.faint)
   match state.scene {
     :wishing(wished) => wished.draw(edit page, state.playmates)
-    :playing(current) if current.stage is :over(outcome) =>
-      ending.draw(edit page, current.game.names(), outcome, state.outcomes())
-    :playing(current) => board.draw(edit page, current)
+    :playing(current) if current.stage is :over => {
+      outcome = current.game.outcome() else panic("the game is over")
+      ending.draw(edit page, current.sight().names(), outcome, state.outcomes())
+    }
+    :playing(current) =>
+      board.draw(edit page, current.sight(), current.game.your_hopes, current.guesses)
   }
 
   page
+}
+
+// Until the fortune is told, no screen depends on the children's hopes. That includes each preview,
+// chant and result, and every cell's style.
+pub proof fn screen_hides_childrens_hopes(state: App, other_state: App) {
+  require state.scene is :playing(one)
+    and other_state.scene is :playing(other)
+    and one.stage is not :over
+    and one.sight() == other.sight()
+    and one.game.your_hopes == other.game.your_hopes
+  require state.shows_rules == other_state.shows_rules
+
+  claim if draw(state) returns page and draw(other_state) returns other_page {
+    identical(page, other_page)
+  }
 }
 
 fn handle_events(edit state: App) {
@@ -75,7 +93,7 @@ fn handle_events(edit state: App) {
 
   match edit state.scene {
     :wishing(wished) => if handle_wish(edit wished) is some(hopes) { state.start_game(hopes) }
-    :playing(current) if current.stage is :over(_) => if ui.is_pressed(:char('n')) {
+    :playing(current) if current.stage is :over => if ui.is_pressed(:char('n')) {
       state.deal_again()
     }
     :playing(current) => handle_round(edit current)

@@ -1,6 +1,8 @@
 // A Session runs the view with no terminal.
 import random
 import ./cards { Card }
+import ./fixtures
+import ./game { Game, you }
 
 const up = "\x1b[A"
 const down = "\x1b[B"
@@ -148,4 +150,55 @@ test "whatever keys you mash, the card that you were shown is the one that goes 
   }
 
   expect player.press("").contains("YOUR FORTUNE")
+}
+
+// Returns each screen of one turn: on yours the prompt and a preview of every move, and then each
+// beat of the chant and its result.
+fn screens_of_turn(played: Game) -> List<Frame> {
+  var current = Round.new(played), screens = List<Frame>()
+  screens.push(screen_of(current))
+  if played.ground.to_move == you {
+    for target in current.position().reach() {
+      current.aim(:clockwise)
+      for _ in current.position().ways_to(target) {
+        current.try_another_way()
+        screens.push(screen_of(current))
+      }
+    }
+
+    current.confirm()
+  }
+
+  while current.stage is :chanting(_, _) {
+    screens.push(screen_of(current))
+    current.advance()
+  }
+
+  screens + [screen_of(current)]
+}
+
+fn screen_of(current: Round) -> Frame {
+  var state = App.new(1)
+  state.shows_rules = false
+  state.scene = :playing(current)
+  draw(state)
+}
+
+type Seed = u8 where it < 8
+
+test "no preview, chant or result depends on what the children hope for" (seed: Seed) {
+  var played = fixtures.new_game(), other = fixtures.new_game(seed: 2 + seed)
+  while not played.is_over() {
+    is_yours = played.ground.to_move == you
+    move = if is_yours { played.ground.position.rhyme.moves()[0] } else { played.child_move() }
+
+    // A child who hopes for something else may well choose another move.
+    if is_yours or other.child_move() == move {
+      expect screens_of_turn(played).map(screen => screen.runs())
+        == screens_of_turn(other).map(screen => screen.runs())
+    }
+
+    played.play(move)
+    other.play(move)
+  }
 }

@@ -1,0 +1,51 @@
+// What an onlooker could see of a round. Nobody's hopes are here, so a screen that's drawn from it
+// can't give them away.
+import ./children { Playmates }
+import ./playground { Playground, Position, Turn }
+import ./rhyme { Move, Phrase }
+
+// The phrases that you've picked. A line alone is removed, a spare is added, and both are swapped.
+pub data Selection { line: Phrase? = none, spare: Phrase? = none }
+
+pub fn selection_for(move: Move) -> Selection {
+  match move {
+    :add(spare) => Selection { spare }
+    :remove(line) => Selection { line }
+    :swap(line, spare) => Selection { line, spare }
+  }
+}
+
+fn Selection.move(self) -> Move? {
+  match (@line, @spare) {
+    (some(line), some(spare)) => :swap(line, spare)
+    (some(line), none) => :remove(line)
+    (none, some(spare)) => :add(spare)
+    (none, none) => none
+  }
+}
+
+pub type Stage =
+  | choosing(Selection)
+  // The move isn't played until its last beat has been chanted.
+  | chanting(move: Move, beats_said: Size)
+  | counted(Turn)
+  | over
+
+// Returns the move that you've picked, if it's your turn and that move is allowed.
+pub fn Stage.proposal(self, position: Position) -> Move? {
+  :choosing(selection) = self else return none
+  move = try selection.move()
+  if position.allows(move) { move } else { none }
+}
+
+pub data Sight { ground: Playground, playmates: Playmates, stage: Stage }
+
+pub fn Sight.proposal(self) -> Move? { @stage.proposal(@ground.position) }
+
+// Returns the players' names, by seat.
+pub fn Sight.names(self) -> List<Text> {
+  claim result.size == playground.seat_count and result[0] == "You"
+  claim every seat in 1..result.size { result[seat] == @playmates[seat - 1].title }
+
+  ["You", @playmates[0].title, @playmates[1].title]
+}
