@@ -1,30 +1,26 @@
-// Draws a game in progress: the circle, the rhyme, what's happening and who's playing.
+// Draws a game in progress: the circle, the rhyme, what's happening and your hopes. Since it's
+// handed those, what the children say doesn't belong here, but in chatter.stet.
 import extra/tui { Frame, Run }
-import ./cards { Card, Future, Kind }
+import ./cards { Card, Future }
 import ./game { you }
-import ./gossip { Guess }
-import ./paint { card_name, run }
-import ./playground { Seat, Turn, seat_after, seats }
+import ./paint { card_name, column, news_row, players_row, run }
+import ./playground { Turn, seat_after }
 import ./rhyme { Move }
 import ./ring { Marks }
 import ./sight { Selection, Sight, selection_for }
 import ./slate
 
-const news_row = 17
-const players_row = 20
-
 // `hopes` are yours.
-pub fn draw(edit page: Frame, seen: Sight, hopes: Future, guesses: [Guess]) {
+pub fn draw(edit page: Frame, seen: Sight, hopes: Future) {
   match seen.stage {
     :choosing(_) if seen.proposal() is some(move) => draw_proposal(edit page, seen, hopes, move)
-    :choosing(selection) => draw_prompt(edit page, seen, hopes, guesses, selection)
-    :chanting(move, beats_said) => draw_chant(edit page, seen, hopes, guesses, move, beats_said)
+    :choosing(selection) => draw_prompt(edit page, seen, hopes, selection)
+    :chanting(move, beats_said) => draw_chant(edit page, seen, hopes, move, beats_said)
     :counted(turn) => draw_result(edit page, seen, hopes, turn)
     :over => panic("a game that's over has no board")
   }
 
   draw_your_hopes(edit page, seen, hopes)
-  for seat in seats[1..] { draw_guesses(edit page, seen, guesses, seat) }
   if seen.stage is :choosing(_) {
     paint.key_help(edit page, [
       ("1-6", "pick"),
@@ -49,13 +45,7 @@ fn draw_news(edit page: Frame, headline: [Run], detail: [Run] = []) {
   paint.centered(edit page, news_row + 1, detail)
 }
 
-fn draw_prompt(
-  edit page: Frame,
-  seen: Sight,
-  hopes: Future,
-  guesses: [Guess],
-  selection: Selection,
-) {
+fn draw_prompt(edit page: Frame, seen: Sight, hopes: Future, selection: Selection) {
   position = seen.ground.position
   draw_ring(edit page, seen, hopes, Marks { in_reach: position.reach() })
   slate.draw_phrases(edit page, position.rhyme, selection, position.rhyme.count())
@@ -65,20 +55,7 @@ fn draw_prompt(
     "The rhyme needs at least one line. Pick a spare to swap in."
   }
 
-  draw_news(edit page, [run("Your turn. ", paint.strong), run(advice)], whisper(seen, guesses))
-}
-
-// One child tells on the other, with their surest guess about a card that you could still spoil.
-fn whisper(seen: Sight, guesses: [Guess]) -> List<Run> {
-  counted = seen.ground.position.circle.counted()
-  tales = guesses.filter(guess => guess.about != you and counted.has(guess.card))
-  tale = tales.max_by(guess => guess.percent) else return []
-  names = seen.names()
-  [
-    run("{names[tale.guesser]} whispers, “I think {names[tale.about]} wants the "),
-    card_name(tale.card),
-    run(".”"),
-  ]
+  draw_news(edit page, [run("Your turn. ", paint.strong), run(advice)])
 }
 
 fn draw_proposal(edit page: Frame, seen: Sight, hopes: Future, move: Move) {
@@ -110,14 +87,7 @@ fn warning(seen: Sight, hopes: Future, threatened: [Card]) -> List<Run> {
   reach + [run(" card. "), run("Mind your {titles}!", paint.danger)]
 }
 
-fn draw_chant(
-  edit page: Frame,
-  seen: Sight,
-  hopes: Future,
-  guesses: [Guess],
-  move: Move,
-  beats_said: Size,
-) {
+fn draw_chant(edit page: Frame, seen: Sight, hopes: Future, move: Move, beats_said: Size) {
   position = seen.ground.position
   chanted = position.rhyme.after(move)
   path = copy position.path(move)[..beats_said]
@@ -128,25 +98,7 @@ fn draw_chant(
     slate.draw_chant(edit page, chanted, beats_said)
   }
 
-  draw_news(
-    edit page,
-    deed(seen.names()[seen.ground.to_move], move),
-    taunt(seen, guesses, position.landing(move)),
-  )
-}
-
-// A child crows when they're aiming at what they take to be someone's hope.
-fn taunt(seen: Sight, guesses: [Guess], target: Card) -> List<Run> {
-  speaker = seen.ground.to_move
-  hunch =
-    guesses.first_where(guess => guess.guesser == speaker and guess.card == target) else return []
-  who_wants = if hunch.about == you { "you want" } else { "{seen.names()[hunch.about]} wants" }
-
-  [
-    run("“I bet {who_wants} that "),
-    card_name(target),
-    run(". {seen.playmates[speaker - 1].taunt()}”"),
-  ]
+  draw_news(edit page, deed(seen.names()[seen.ground.to_move], move))
 }
 
 fn draw_result(edit page: Frame, seen: Sight, hopes: Future, turn: Turn) {
@@ -177,9 +129,6 @@ fn mention(card: Card, hopes: Future) -> List<Run> {
   [if hopes.has(card) { run("your own ♥ ", paint.hope) } else { run("the ") }, card_name(card)]
 }
 
-// Each kind has a column in the players' rows.
-fn column(kind: Kind) -> Int { 28 + 17 * Int(kind) }
-
 fn draw_your_hopes(edit page: Frame, seen: Sight, hopes: Future) {
   page.put(2, players_row, "♥ You secretly hope for", paint.hope)
   circle = seen.ground.position.circle
@@ -191,27 +140,5 @@ fn draw_your_hopes(edit page: Frame, seen: Sight, hopes: Future) {
     }
 
     page.put_row(column(card.kind), players_row, runs)
-  }
-}
-
-fn draw_guesses(edit page: Frame, seen: Sight, guesses: [Guess], seat: Seat) {
-  row = players_row + seat
-  page.put_row(4, row, [run(seen.names()[seat], paint.strong), run(" bets you want")])
-  theirs = guesses.filter(guess => guess.guesser == seat and guess.about == you)
-  for kind in Kind.all {
-    runs: List<Run> = if theirs.first_where(guess => guess.card.kind == kind) is some(named) {
-      is_standing = seen.ground.position.circle.standing.has(named.card)
-      title = if is_standing {
-        card_name(named.card)
-      } else {
-        run(named.card.title, paint.crossed_out)
-      }
-
-      [title, run(" {named.percent}%", paint.faint)]
-    } else {
-      [run("no idea", paint.faint)]
-    }
-
-    page.put_row(column(kind), row, runs)
   }
 }

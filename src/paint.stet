@@ -6,6 +6,11 @@ import ./cards { Card, Kind }
 pub const page_width = 80
 pub const page_height = 24
 
+// The news has two rows, and below it each player has one, with a column for each kind.
+pub const news_row = 17
+pub const players_row = 20
+pub fn column(kind: Kind) -> Int { 28 + 17 * Int(kind) }
+
 pub const plain = Style {}
 pub const faint = Style { dim: true }
 pub const crossed_out = Style { dim: true, strike: true }

@@ -59,6 +59,9 @@ fn next_stage(game: Game) -> Stage {
 pub fn Round.position(self) -> read Position { @game.ground.position }
 
 pub fn Round.sight(self) -> Sight {
+  claim result.ground == @game.ground and result.playmates == @game.playmates
+  claim result.stage == @stage
+
   Sight { ground: @game.ground, playmates: @game.playmates, stage: @stage }
 }
 

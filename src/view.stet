@@ -4,6 +4,7 @@ import extra/tui { Frame }
 import ./app { App }
 import ./board
 import ./cards { Future }
+import ./chatter
 import ./ending
 import ./paint { page_height, page_width }
 import ./round { Round }
@@ -46,6 +47,25 @@ fn ask_before_leaving(edit state: App) {
 }
 
 fn draw(state: App) -> Frame {
+  // What the children say comes from the sight and the guesses alone. It's drawn whenever the board
+  // is, and over it, so your hopes can't choose it or hush it.
+  claim before chatter.draw(_, seen, guesses) {
+    state.scene is :playing(current) and seen == current.sight() and guesses == current.guesses
+  }
+
+  claim if not state.shows_rules
+      and state.scene is :playing(current)
+      and current.stage is not :over {
+    board.draw called and chatter.draw called
+  }
+
+  claim before board.draw(_, seen, hopes) {
+    state.scene is :playing(current)
+      and seen == current.sight()
+      and hopes == current.game.your_hopes
+      and chatter.draw never called
+  }
+
   var page = paint.new_page()
   if state.shows_rules {
     rules.draw(edit page)
@@ -59,8 +79,11 @@ fn draw(state: App) -> Frame {
       outcome = current.game.outcome() else panic("the game is over")
       ending.draw(edit page, current.sight().names(), outcome, state.outcomes())
     }
-    :playing(current) =>
-      board.draw(edit page, current.sight(), current.game.your_hopes, current.guesses)
+    :playing(current) => {
+      seen = current.sight()
+      board.draw(edit page, seen, current.game.your_hopes)
+      chatter.draw(edit page, seen, current.guesses)
+    }
   }
 
   page

@@ -202,3 +202,46 @@ test "no preview, chant or result depends on what the children hope for" (seed: 
     other.play(move)
   }
 }
+
+// Returns the rows of guesses, and any whisper or taunt.
+fn speech(screen: Frame) -> List<Text> {
+  lines = screen.text().lines()
+  spoken =
+    lines.filter(line => ["bets you", "whispers", "I bet"].any(words => line.contains(words)))
+  spoken.map(line => "{line}")
+}
+
+test "after the same counts, the children say and do the same whatever you hope for" {
+  var played = fixtures.new_game(first: each(0, 1)), heard = ""
+  ground = copy played.ground
+
+  // Between them, these hope for every card.
+  var others = List.filled_by(5, at => {
+    hopes = Future {
+      job: cards.of_kind(ground.dealt, :job)[at],
+      home: cards.of_kind(ground.dealt, :home)[at],
+      pet: cards.of_kind(ground.dealt, :pet)[at],
+    }
+
+    Game.new(ground, played.playmates, hopes, 1)
+  })
+
+  while not played.is_over() {
+    said = screens_of_turn(played).map(screen => speech(screen))
+    for other in others {
+      expect screens_of_turn(other).map(screen => speech(screen)) == said
+    }
+
+    heard.add(said.join([]).join(""))
+
+    is_yours = played.ground.to_move == you
+    move = if is_yours { played.ground.position.rhyme.moves()[0] } else { played.child_move() }
+    played.play(move)
+    for edit other in others {
+      expect is_yours or Round.new(other).stage == :chanting(move, 0)
+      other.play(move)
+    }
+  }
+
+  expect ["%", "whispers", "I bet"].all(words => heard.contains(words))
+}

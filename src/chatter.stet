@@ -1,0 +1,72 @@
+// Draws all that the children say: their whispers, taunts and rows of guesses. Nothing here is
+// handed anyone's hopes.
+import extra/tui { Frame, Run }
+import ./cards { Card, Kind }
+import ./game { you }
+import ./gossip { Guess }
+import ./paint { card_name, column, news_row, players_row, run }
+import ./playground { Seat, seats }
+import ./sight { Sight }
+
+pub fn draw(edit page: Frame, seen: Sight, guesses: [Guess]) {
+  paint.centered(edit page, news_row + 1, remark(seen, guesses))
+  for seat in seats[1..] { draw_guesses(edit page, seen, guesses, seat) }
+}
+
+// The board has its own use for that row during a preview or a result.
+fn remark(seen: Sight, guesses: [Guess]) -> List<Run> {
+  match seen.stage {
+    :choosing(_) if seen.proposal() is none => whisper(seen, guesses)
+    :chanting(move, _) => taunt(seen, guesses, seen.ground.position.landing(move))
+    :choosing(_) | :counted(_) | :over => []
+  }
+}
+
+// One child tells on the other, with their surest guess about a card that you could still spoil.
+fn whisper(seen: Sight, guesses: [Guess]) -> List<Run> {
+  counted = seen.ground.position.circle.counted()
+  tales = guesses.filter(guess => guess.about != you and counted.has(guess.card))
+  tale = tales.max_by(guess => guess.percent) else return []
+  names = seen.names()
+  [
+    run("{names[tale.guesser]} whispers, “I think {names[tale.about]} wants the "),
+    card_name(tale.card),
+    run(".”"),
+  ]
+}
+
+// A child crows when they're aiming at what they take to be someone's hope.
+fn taunt(seen: Sight, guesses: [Guess], target: Card) -> List<Run> {
+  speaker = seen.ground.to_move
+  hunch =
+    guesses.first_where(guess => guess.guesser == speaker and guess.card == target) else return []
+  who_wants = if hunch.about == you { "you want" } else { "{seen.names()[hunch.about]} wants" }
+
+  [
+    run("“I bet {who_wants} that "),
+    card_name(target),
+    run(". {seen.playmates[speaker - 1].taunt()}”"),
+  ]
+}
+
+fn draw_guesses(edit page: Frame, seen: Sight, guesses: [Guess], seat: Seat) {
+  row = players_row + seat
+  page.put_row(4, row, [run(seen.names()[seat], paint.strong), run(" bets you want")])
+  theirs = guesses.filter(guess => guess.guesser == seat and guess.about == you)
+  for kind in Kind.all {
+    runs: List<Run> = if theirs.first_where(guess => guess.card.kind == kind) is some(named) {
+      is_standing = seen.ground.position.circle.standing.has(named.card)
+      title = if is_standing {
+        card_name(named.card)
+      } else {
+        run(named.card.title, paint.crossed_out)
+      }
+
+      [title, run(" {named.percent}%", paint.faint)]
+    } else {
+      [run("no idea", paint.faint)]
+    }
+
+    page.put_row(column(kind), row, runs)
+  }
+}
