@@ -34,6 +34,24 @@ pub fn Child.belief(self, ground: Playground, about: Seat) -> Odds {
   odds.hopes(ground.dealt, ground.turns_by(about).last_items(@memory), @suspicion)
 }
 
+// A child's idea of a player's hopes comes from the deal and that player's counts, and nothing
+// else.
+pub proof fn belief_comes_from_counts(
+  child: Child,
+  ground: Playground,
+  other: Playground,
+  about: Seat,
+) {
+  require ground.dealt == other.dealt
+  require ground.turns.filter(turn => turn.seat == about)
+    == other.turns.filter(turn => turn.seat == about)
+
+  claim if child.belief(ground, about) returns odds_here
+      and child.belief(other, about) returns odds_there {
+    identical(odds_here, odds_there)
+  }
+}
+
 // Returns the child's move, when it's their turn.
 pub fn Child.choose(self, ground: Playground, hopes: Future, edit fancies: Rng) -> Move {
   claim ground.position.allows(result)

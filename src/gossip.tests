@@ -1,3 +1,4 @@
+import random
 import ./fixtures
 import ./rhyme { Rhyme }
 
@@ -13,4 +14,20 @@ test "both children name the job that you spared, and guess nothing of those who
   jobs = guesses(ground, [:mina, :otis]).filter(guess => guess.card.kind is :job)
   expect jobs.map(guess => guess.guesser) == [1, 2]
   expect jobs.all(guess => guess.about == 0 and guess.card == :tailor and guess.percent > 50)
+}
+
+test "the guesses about a player change only when that player counts" (seed: u16) {
+  var rng = random.new(seed)
+  var ground = playground.deal(edit rng, 0)
+  playmates = rng.sample(children.Child.all, 2)
+  var said = List<Guess>()
+  while not ground.position.circle.is_settled() {
+    mover = ground.to_move
+    moves = ground.position.rhyme.moves()
+    ground.play(moves[rng.below(moves.size)])
+    latest = guesses(ground, [playmates[0], playmates[1]])
+    expect latest.filter(guess => guess.about != mover)
+      == said.filter(guess => guess.about != mover)
+    said = latest
+  }
 }

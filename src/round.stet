@@ -1,4 +1,6 @@
 // A game as it's played out: trying moves on your turn, and chanting each count a beat at a time.
+part lemmas/round
+
 import ./circle { Direction }
 import ./game { Game, you }
 import ./gossip { Guess }

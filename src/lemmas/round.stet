@@ -1,0 +1,60 @@
+// Two rounds that differ only in a secret, taken through the same key or beat. Nothing calls these.
+part of round
+
+pub type Event = pick(Int) | aim(Direction) | try_another_way | confirm | advance | skip
+
+fn Round.after(self, event: Event) -> Round {
+  var next = copy self
+  match event {
+    :pick(number) => next.pick(number)
+    :aim(direction) => next.aim(direction)
+    :try_another_way => next.try_another_way()
+    :confirm => next.confirm()
+    :advance => next.advance()
+    :skip => next.skip()
+  }
+
+  next
+}
+
+spec fn Round.is_same_but_for_your_hopes(self, other: Round) -> Bool {
+  @game.is_same_but_for_your_hopes(other.game) and @stage == other.stage
+}
+
+// Rounds that differ only in your hopes start alike, and so stay alike, as the next proof shows.
+pub proof fn your_hopes_change_no_start(one: Game, other: Game) {
+  require one.is_same_but_for_your_hopes(other)
+
+  claim if Round.new(one) returns first and Round.new(other) returns second {
+    first.is_same_but_for_your_hopes(second)
+  }
+}
+
+// Whatever you hope for, the children chant the same moves, at the same pace, with the same
+// guesses.
+pub proof fn your_hopes_change_no_event(one: Round, other: Round, event: Event) {
+  require one.is_same_but_for_your_hopes(other)
+
+  claim one.sight() == other.sight() and one.guesses == other.guesses
+  claim one.pause() == other.pause()
+  claim if one.after(event) returns first and other.after(event) returns second {
+    first.is_same_but_for_your_hopes(second)
+  } by {
+    cases event
+  }
+}
+
+// The children's hopes show only in the move that one of them starts to chant, after a result. So
+// nothing else, such as the order in which aiming offers moves, can hint at them.
+pub proof fn childrens_hopes_change_only_their_moves(one: Round, other: Round, event: Event) {
+  require one.sight() == other.sight() and one.game.your_hopes == other.game.your_hopes
+
+  claim one.pause() == other.pause()
+  claim if one.stage is not :counted(_) or one.game.ground.to_move == you {
+    if one.after(event) returns first and other.after(event) returns second {
+      first.sight() == second.sight()
+    }
+  } by {
+    cases event
+  }
+}
