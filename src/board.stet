@@ -12,6 +12,28 @@ import ./slate
 
 // `hopes` are yours.
 pub fn draw(edit page: Frame, seen: Sight, hopes: Future) {
+  spec position = seen.ground.position
+
+  // A preview names the card that the proposed move would knock out, and no other.
+  claim ring.draw called and draw_news called
+  claim before draw_news(_, headline, _) {
+    if seen.proposal() is some(move) {
+      every card: Card {
+        headline.has(card_name(card)) == (card == position.landing(move))
+      }
+    }
+  }
+
+  // The finger is on that card too. In a chant, it's on the card under the latest beat.
+  claim before ring.draw(_, ground, _, marks) {
+    ground == seen.ground and marks.finger == marks.path.last() and match seen.stage {
+      :choosing(_) if seen.proposal() is some(move) => marks.path == position.path(move)
+      :chanting(move, said) =>
+        marks.path.size == said and marks.path.is_prefix_of(position.path(move))
+      else => marks.path.is_empty()
+    }
+  }
+
   match seen.stage {
     :choosing(_) if seen.proposal() is some(move) => draw_proposal(edit page, seen, hopes, move)
     :choosing(selection) => draw_prompt(edit page, seen, hopes, selection)

@@ -66,6 +66,13 @@ fn draw(state: App) -> Frame {
       and chatter.draw never called
   }
 
+  // The ending shows this game's outcome, under its players' names.
+  claim before ending.draw(_, names, outcome, _) {
+    state.scene is :playing(current)
+      and current.game.outcome() == outcome
+      and names == current.sight().names()
+  }
+
   var page = paint.new_page()
   if state.shows_rules {
     rules.draw(edit page)

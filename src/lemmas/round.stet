@@ -1,4 +1,4 @@
-// Two rounds that differ only in a secret, taken through the same key or beat. Nothing calls these.
+// Proofs about more than one call of a Round's methods. The game itself calls none of these.
 part of round
 
 pub type Event = pick(Int) | aim(Direction) | try_another_way | confirm | advance | skip
@@ -57,4 +57,20 @@ pub proof fn childrens_hopes_change_only_their_moves(one: Round, other: Round, e
   } by {
     cases event
   }
+}
+
+// The card that a preview shows is the one that goes out, and no other does. The claims on Round
+// say the same of a chant that's heard to its end.
+pub fn the_preview_comes_true(current: Round) -> ProofOnly<Bool> {
+  claim result
+
+  seen = current.sight()
+  move = seen.proposal() else return proof_only(true)
+  shown = seen.ground.position.landing(move)
+  var next = copy current
+  next.confirm()
+  next.skip()
+  proof_only(
+    is_permutation(next.position().circle.standing + [shown], seen.ground.position.circle.standing)
+  )
 }
