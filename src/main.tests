@@ -2,6 +2,7 @@
 import sockets { FakeSignals }
 import system { FakeEnv, FakeLog, FakeStdin, FakeStdout }
 import unix { FakeTerminal }
+import ./cards { Card }
 
 with Env = FakeEnv.new(),
   Log = FakeLog.new(),
@@ -53,4 +54,38 @@ test "a game that's abandoned prints no fortune" {
   Stdin.after(1s, "\r1113\r")
   Stdin.after(60s, "qy")
   expect main() == 0 and not Stdout.out.contains("YOUR FORTUNE")
+}
+
+// Plays a game as the keys below do, and returns the cards that are left.
+fn survivors(edit app: App) -> Set<Card> {
+  :wishing(wished) = app.scene else panic("a game starts with a wish")
+  app.start_game(cards.futures(wished.ground.dealt)[0])
+  :playing(started) = app.scene else panic("a game has started")
+  var current = copy started
+  while current.stage is not :over {
+    current.aim(:clockwise)
+    current.confirm()
+    current.skip()
+  }
+
+  app.scene = :playing(current)
+  app.deal_again()
+  Set.of(current.position().circle.standing)
+}
+
+test "each fortune that's printed names its game's survivors, and a seed repeats them" {
+  run_as_written()
+  Env.arguments = ["--seed", "7"]
+  Env.trusts_arguments = true
+  one_game = "111" + "      \x1b[C\r".repeat(4) + "      "
+  Stdin.after(1s, "\r{one_game}n{one_game}q")
+  expect main() == 0
+
+  (_, some(printed)) = Stdout.out.cut_bytes(leave_screen) else panic("the screen wasn't closed")
+  slips = printed.utf8_lossy().split_text("YOUR FORTUNE").map(paper => "{paper}")
+  var app = App.new(7)
+  expect slips.size == 3
+  for paper in slips[1..] {
+    expect Set.of(Card.all.filter(card => paper.contains(card.title))) == survivors(edit app)
+  }
 }

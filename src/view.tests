@@ -245,3 +245,33 @@ test "after the same counts, the children say and do the same whatever you hope 
 
   expect ["%", "whispers", "I bet"].all(words => heard.contains(words))
 }
+
+// Returns the cards that are named after these words, on the same line of the screen.
+fn cards_after(words: Str, screen: Str) -> List<Card> {
+  rest = screen.cut_text(words).1 else return []
+  sentence = rest.cut('\n').0.cut('!').0
+  Card.all.filter(card => sentence.contains(card.title))
+}
+
+test "keys that are mashed during a chant don't change which card goes out" (seed: u16) {
+  keys = ["1", "2", "3", "4", "5", "6", up, down, left, right, backspace, "\r", "n", "??", "qn"]
+  var player = Player.new(seed), rng = random.new(seed)
+  _ = player.press("123")
+  for _ in 0..4 {
+    shown = cards_after("knocks out", player.press(right.repeat(1 + rng.below(5))))
+    before = player.round().position().circle.standing
+    var screen = player.press("\r")
+    while not screen.contains("Out goes") {
+      _ = player.press(rng.sample(keys, 1).join(""))
+      player.session.advance(player.session.next_timeout() else panic("a chant goes on by itself"))
+      screen = player.press("")
+    }
+
+    after = player.round().position().circle.standing
+    expect shown.size == 1 and before.filter(card => not after.has(card)) == shown
+    expect cards_after("Out goes", screen) == shown
+    _ = player.press("     ")
+  }
+
+  expect player.press("").contains("YOUR FORTUNE")
+}
