@@ -39,8 +39,6 @@ pub proof fn your_hopes_change_no_event(one: Round, other: Round, event: Event) 
   claim one.pause() == other.pause()
   claim if one.after(event) returns first and other.after(event) returns second {
     first.is_same_but_for_your_hopes(second)
-  } by {
-    cases event
   }
 }
 
@@ -54,8 +52,6 @@ pub proof fn childrens_hopes_change_only_their_moves(one: Round, other: Round, e
     if one.after(event) returns first and other.after(event) returns second {
       first.sight() == second.sight()
     }
-  } by {
-    cases event
   }
 }
 
