@@ -10,9 +10,10 @@
 2. The count never touches a card that's out, or the last card of its kind.
 3. Every game ends, with exactly one job, one home and one pet, and those three are my fortune.
 4. A turn adds, removes or swaps one phrase. No phrase is ever lost, and there's always a move to make.
-5. The children can't peek. They guess my hopes only from the counts that I chose.
+5. The children can't peek. They guess my hopes only from the counts that I chose, and nothing that they do or say depends on my hopes.
 6. The card that I'm shown before I count is the card that goes out.
 7. The children's hopes stay secret until the fortune is told.
+8. Each player is scored on the hopes that they played for.
 
 ## Other rules
 - A count starts from the gap left by the last card out, and its first beat is on the next card that it can touch. A game's first count starts at twelve o'clock.
