@@ -31,15 +31,24 @@ const misfits = Phrase.all.filter(phrase => phrase.syllables().size != phrase.be
 // Every phrase is chanted in as many beats as it counts for.
 pub proof fn beats_are_syllables() { claim misfits.is_empty() }
 
+// Returns what a phrase does to a count.
+spec fn Phrase.effect(self) -> (Int, Bool) { (@beats, @reverses) }
+
 pub type Move = add(Phrase) | remove(Phrase) | swap(line: Phrase, spare: Phrase)
 
 // The lines are chanted, and the spares lie face up for anyone to use.
 pub type Rhyme { pub readonly lines: List<Phrase>, pub readonly spares: List<Phrase> }
   // There's always something to chant, and some way to change it.
   claim @lines.size >= 1 and @lines.size + @spares.size >= 2
+  // No two phrases count alike, or swapping them would be a way to pass.
+  claim (@lines + @spares).all_distinct(phrase => phrase.effect())
+
+const opening_lines: List<Phrase> = [:tinker_tailor, :astronaut]
 
 pub fn Rhyme.new(spares: [Phrase]) -> Rhyme {
-  Rhyme { lines: [:tinker_tailor, :astronaut], spares: copy spares }
+  proved require (opening_lines + spares).all_distinct(phrase => phrase.effect())
+
+  Rhyme { lines: opening_lines, spares: copy spares }
 }
 
 // The spares are a short phrase, a long one and two that reverse, so that moves land far apart.
@@ -82,6 +91,15 @@ pub proof fn a_phrase_always_counts_the_same(rhyme: Rhyme, move: Move) {
     :remove(line) => same_count(lines + [line], rhyme.lines)
     :swap(line, spare) => same_count(lines + [line], rhyme.lines + [spare])
   }
+}
+
+// Every move changes the rhyme's length or its direction.
+pub proof fn nobody_can_pass(rhyme: Rhyme, move: Move) {
+  require rhyme.allows(move)
+
+  claim rhyme.after(move).count() != rhyme.count()
+
+  a_phrase_always_counts_the_same(rhyme, move)
 }
 
 proof fn same_count(lines: [Phrase], shuffled: [Phrase]) {
