@@ -53,10 +53,17 @@ pub fn Rhyme.new(spares: [Phrase]) -> Rhyme {
 
 // The spares are a short phrase, a long one and two that reverse, so that moves land far apart.
 pub fn deal(edit rng: Rng) -> Rhyme {
-  short = rng.sample(Phrase.all.filter(phrase => not phrase.reverses and phrase.beats <= 2), 1)
-  long = rng.sample(Phrase.all.filter(phrase => not phrase.reverses and phrase.beats >= 5), 1)
-  reversing = rng.sample(Phrase.all.filter(phrase => phrase.reverses), 2)
-  Rhyme.new(short + long + reversing)
+  claim result.lines.size + result.spares.size == 6
+
+  short = draw(edit rng, phrase => not phrase.reverses and phrase.beats <= 2)
+  long = draw(edit rng, phrase => not phrase.reverses and phrase.beats >= 5)
+  reversing = draw(edit rng, phrase => phrase.reverses)
+  other_reversing = draw(edit rng, phrase => phrase.reverses and phrase.beats != reversing.beats)
+  Rhyme.new([short, long, reversing, other_reversing])
+}
+
+fn draw(edit rng: Rng, fits: fn(Phrase) -> Bool) -> Phrase {
+  rng.choice(Phrase.all.filter(fits)) else panic("there are phrases of every sort")
 }
 
 pub fn Rhyme.count(self) -> Count {
