@@ -38,12 +38,18 @@ pub fn App.start_game(edit self, hopes: Future) {
 }
 
 // Your choice of hopes changes nothing else about a game, such as the children's hopes or fancies.
-pub fn wishing_tells_nothing(app: App, hopes: Future, other_hopes: Future) -> ProofOnly<Bool> {
-  require app.scene is :wishing(_)
+// A Wish remembers your picks and your cursor, so the two games start from different ones.
+pub fn wishing_tells_nothing(
+  app: App,
+  hopes: Future,
+  other_wish: Wish,
+  other_hopes: Future,
+) -> ProofOnly<Bool> {
+  require app.scene is :wishing(wished) and wished.ground == other_wish.ground
 
   claim result
 
-  var first = copy app, second = copy app
+  var first = copy app, second = App { ..app, scene: :wishing(other_wish) }
   first.start_game(hopes)
   second.start_game(other_hopes)
   proof_only(

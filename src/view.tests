@@ -246,6 +246,18 @@ test "after the same counts, the children say and do the same whatever you hope 
   expect ["%", "whispers", "I bet"].all(words => heard.contains(words))
 }
 
+test "whichever keys you wish with, the children hope for the same cards and make the same moves" {
+  counts = "{right}\r      ".repeat(4)
+  var player = Player.new(), other = Player.new()
+  _ = player.press("111{counts}")
+  _ = other.press(each("234", "{down}\r{up}\r{up}\r", "5{backspace}43{down}\r") + counts)
+
+  (played, other_played) = (player.round().game, other.round().game)
+  expect played.is_over() and played.your_hopes != other_played.your_hopes
+  expect played.ground == other_played.ground
+  expect player.state.outcomes()[0].hopes[1..] == other.state.outcomes()[0].hopes[1..]
+}
+
 // Returns the cards that are named after these words, on the same line of the screen.
 fn cards_after(words: Str, screen: Str) -> List<Card> {
   rest = screen.cut_text(words).1 else return []

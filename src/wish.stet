@@ -7,6 +7,11 @@ import ./playground { Playground }
 import ./ring { Marks }
 
 pub type Wish { pub readonly ground: Playground, picked: List<Card> = [], cursor: Size = 0 }
+  // You pick a job and then a home, each from the circle.
+  claim @picked.size < Kind.all.size
+  claim every at, card in @picked { card.kind == Kind.all[at] and @ground.dealt.has(card) }
+  // Choosing leaves no mark on the playground, which the children will see.
+  claim every method { @ground == old @ground }
 
 pub fn Wish.new(take ground: Playground) -> Wish { Wish { ground } }
 
@@ -21,6 +26,14 @@ pub fn Wish.cursor_number(self) -> Int { @cursor + 1 }
 
 // Picks the card with this number, and returns your hopes if that completes them.
 pub fn Wish.pick(edit self, number: Int) -> Future? {
+  // Your hopes are the three cards that you picked, and a number with no card does nothing.
+  spec chosen = (old self).options().get(number - 1)
+  claim match (chosen, result) {
+    (some(card), some(hopes)) => hopes.cards() == old @picked + [card]
+    (some(card), none) => @picked == old @picked + [card]
+    (none, _) => result is none and @picked == old @picked
+  }
+
   card = try @options().get(number - 1)
   if @picked is [job, home] { return Future { job, home, pet: card } }
   @picked.push(card)
