@@ -1,5 +1,5 @@
-// Draws all that the children say: their whispers, taunts and rows of guesses. Nothing here is
-// handed anyone's hopes.
+// Draws all that the children say: their whispers, taunts and rows of guesses. The code that
+// chooses their words is handed nobody's hopes, and nor is it handed the page, which shows yours.
 import extra/tui { Frame, Run }
 import ./cards { Card, Kind }
 import ./game { you }
@@ -9,8 +9,13 @@ import ./playground { Seat, seats }
 import ./sight { Sight }
 
 pub fn draw(edit page: Frame, seen: Sight, guesses: [Guess]) {
+  // Their words are always drawn, and are the same whatever is on the page.
+  claim paint.centered.calls.size == 1 and Frame.put_frame.calls.size == 1
+  claim before paint.centered(_, _, runs, _) { runs == remark(seen, guesses) }
+  claim before Frame.put_frame(_, _, _, rows) { identical(rows, guess_rows(seen, guesses)) }
+
   paint.centered(edit page, news_row + 1, remark(seen, guesses))
-  for seat in seats[1..] { draw_guesses(edit page, seen, guesses, seat) }
+  page.put_frame(0, players_row + 1, guess_rows(seen, guesses))
 }
 
 // The board has its own use for that row during a preview or a result.
@@ -49,9 +54,15 @@ fn taunt(seen: Sight, guesses: [Guess], target: Card) -> List<Run> {
   ]
 }
 
-fn draw_guesses(edit page: Frame, seen: Sight, guesses: [Guess], seat: Seat) {
-  row = players_row + seat
-  page.put_row(4, row, [run(seen.names()[seat], paint.strong), run(" bets you want")])
+fn guess_rows(seen: Sight, guesses: [Guess]) -> Frame {
+  var rows = Frame.new((paint.page_width, seen.playmates.size))
+  for seat in seats[1..] { draw_guesses(edit rows, seen, guesses, seat) }
+  rows
+}
+
+fn draw_guesses(edit rows: Frame, seen: Sight, guesses: [Guess], seat: Seat) {
+  row = seat - 1
+  rows.put_row(4, row, [run(seen.names()[seat], paint.strong), run(" bets you want")])
   theirs = guesses.filter(guess => guess.guesser == seat and guess.about == you)
   for kind in Kind.all {
     runs: List<Run> = if theirs.first_where(guess => guess.card.kind == kind) is some(named) {
@@ -67,6 +78,6 @@ fn draw_guesses(edit page: Frame, seen: Sight, guesses: [Guess], seat: Seat) {
       [run("no idea", paint.faint)]
     }
 
-    page.put_row(column(kind), row, runs)
+    rows.put_row(column(kind), row, runs)
   }
 }
