@@ -134,6 +134,13 @@ pub fn Rhyme.moves(self) -> List<Move> {
     if @allows(move) { result.has(move) }
   }
 
+  // The only thing that you can't do with the phrases on show is to remove the last line.
+  claim every spare in @spares { result.has(:add(spare)) }
+  claim every line in @lines {
+    result.has(:remove(line)) == (@lines.size > 1)
+      and every spare in @spares { result.has(:swap(line, spare)) }
+  }
+
   var moves = @spares.map(spare => Move.add(spare))
   if @lines.size > 1 { moves += @lines.map(line => Move.remove(line)) }
   for line in @lines { moves += @spares.map(spare => Move.swap(line, spare)) }

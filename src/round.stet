@@ -64,6 +64,9 @@ pub fn Round.sight(self) -> Sight {
   claim result.ground == @game.ground and result.playmates == @game.playmates
   claim result.stage == @stage
 
+  // Any move that you could confirm is one that you're shown.
+  claim result.proposal() == @proposal()
+
   Sight { ground: @game.ground, playmates: @game.playmates, stage: @stage }
 }
 

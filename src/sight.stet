@@ -33,6 +33,11 @@ pub type Stage =
 
 // Returns the move that you've picked, if it's your turn and that move is allowed.
 pub fn Stage.proposal(self, position: Position) -> Move? {
+  // Picking the phrases of an allowed move proposes it, and nothing else does.
+  claim every move: Move {
+    (result == move) == (self == :choosing(selection_for(move)) and position.allows(move))
+  }
+
   :choosing(selection) = self else return none
   move = try selection.move()
   if position.allows(move) { move } else { none }
