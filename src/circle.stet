@@ -20,13 +20,23 @@ pub type Circle { pub readonly standing: List<Card> }
 
 // Returns the cards for one game, in the order that they're laid out.
 pub fn deal(edit rng: Rng) -> List<Card> {
-  var dealt = List<Card>()
-  for kind in Kind.all {
-    dealt.append(rng.sample(cards.of_kind(Card.all, kind), cards_per_kind))
-  }
+  // There are five of each kind, and no card is there twice.
+  claim result.size == 15
+  claim every kind in Kind.all { result.count(card => card.kind == kind) == 5 }
+  claim result.all_distinct(card => card)
 
+  var dealt = draw(edit rng, :job) + draw(edit rng, :home) + draw(edit rng, :pet)
   rng.shuffle(edit dealt)
   dealt
+}
+
+fn draw(edit rng: Rng, kind: Kind) -> List<Card> {
+  claim result.size == 5 and result.all_distinct(card => card)
+  claim every card in result { card.kind == kind }
+
+  pile = cards.of_kind(Card.all, kind)
+  prove pile.all_distinct(card => card) by { cases kind }
+  rng.sample(pile, cards_per_kind)
 }
 
 pub fn Circle.new(dealt: [Card]) -> Circle {

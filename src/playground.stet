@@ -1,6 +1,6 @@
 // Everything that all the players can see. Nobody's hopes are here.
 import random { Rng }
-import ./cards { Card }
+import ./cards { Card, Kind }
 import ./circle { Circle, Count }
 import ./rhyme { Move, Rhyme }
 
@@ -89,6 +89,9 @@ pub fn Playground.new(dealt: [Card], take opening: Rhyme, first: Seat) -> Playgr
 }
 
 pub fn deal(edit rng: Rng, first: Seat) -> Playground {
+  claim every kind in Kind.all { result.dealt.count(card => card.kind == kind) == 5 }
+  claim result.position.circle.standing == result.dealt and result.to_move == first
+
   dealt = circle.deal(edit rng)
   Playground.new(dealt, rhyme.deal(edit rng), first)
 }
