@@ -19,6 +19,9 @@ pub type App {
 }
 
 pub fn App.new(seed: u64) -> App {
+  claim result.scene is :wishing(first) and first.ground.to_move == you
+  claim result.outcomes().is_empty()
+
   var rng = random.new(seed)
   playmates = rng.sample(Child.all, 2)
   scene = Scene.wishing(Wish.new(playground.deal(edit rng, you)))
@@ -32,6 +35,7 @@ pub fn App.start_game(edit self, hopes: Future) {
     and current.game.your_hopes == hopes
     and current.game.ground == shown.ground
     and current.game.playmates == @playmates
+  claim @earlier == old @earlier
 
   :wishing(wished) = @scene else panic("a game starts with a wish")
   @scene = :playing(Round.new(Game.new(wished.ground, @playmates, hopes, @rng.next())))
@@ -64,6 +68,14 @@ pub fn App.is_mid_game(self) -> Bool { @scene is :playing(current) and not curre
 
 // Returns how each game has ended, including one whose fortune is just about to be shown.
 pub fn App.outcomes(self) -> List<Outcome> {
+  claim if @scene is :playing(current) and current.game.is_over() {
+    result.size == @earlier.size + 1 and result.last() == current.game.outcome()
+  } else {
+    result.size == @earlier.size
+  }
+
+  claim @earlier.is_prefix_of(result)
+
   if @scene is :playing(current) and current.game.outcome() is some(latest) {
     @earlier + [latest]
   } else {
@@ -73,6 +85,10 @@ pub fn App.outcomes(self) -> List<Outcome> {
 
 // Whoever counts last has an edge, so the players take it in turns to go first.
 pub fn App.deal_again(edit self) {
+  // No finished game is forgotten, or counted twice.
+  claim @outcomes() == (old self).outcomes()
+  claim @scene is :wishing(next) and next.ground.to_move == @outcomes().size % 3
+
   @earlier = @outcomes()
   @scene = :wishing(Wish.new(playground.deal(edit @rng, @earlier.size % playground.seat_count)))
 }
