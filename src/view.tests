@@ -203,12 +203,15 @@ test "no preview, chant or result depends on what the children hope for" (seed: 
   }
 }
 
-// Returns the rows of guesses, and any whisper or taunt.
-fn speech(screen: Frame) -> List<Text> {
+// Returns all the words on the screen but those that are there to remind you of your hopes: their
+// row, their hearts and the end of a preview's warning.
+fn without_reminders(screen: Frame) -> List<Text> {
   lines = screen.text().lines()
-  spoken =
-    lines.filter(line => ["bets you", "whispers", "I bet"].any(words => line.contains(words)))
-  spoken.map(line => "{line}")
+  (lines[..paint.players_row] + lines[paint.players_row + 1..]).map(line => {
+    var words = line.cut_text("each ! card").0.replace("your own ♥", "the")
+    for mark in [" ♥ ", "─", "━", "═"] { words = words.replace(mark, "") }
+    "{words.trim()}"
+  })
 }
 
 test "after the same counts, the children say and do the same whatever you hope for" {
@@ -227,9 +230,9 @@ test "after the same counts, the children say and do the same whatever you hope 
   })
 
   while not played.is_over() {
-    said = screens_of_turn(played).map(screen => speech(screen))
+    said = screens_of_turn(played).map(screen => without_reminders(screen))
     for other in others {
-      expect screens_of_turn(other).map(screen => speech(screen)) == said
+      expect screens_of_turn(other).map(screen => without_reminders(screen)) == said
     }
 
     heard.add(said.join([]).join(""))
