@@ -116,6 +116,8 @@ pub fn Circle.after(self, count: Count) -> Circle {
 pub fn Circle.fortune(self) -> Future {
   require @is_settled()
 
+  claim never panics
+
   // The fortune is the survivors, all of them and nothing else.
   claim every card: Card { result.has(card) == @standing.has(card) }
 

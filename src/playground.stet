@@ -99,6 +99,8 @@ pub fn deal(edit rng: Rng, first: Seat) -> Playground {
 pub fn Playground.play(edit self, move: Move) {
   require @position.allows(move)
 
+  claim never panics
+
   // The card that `landing` foretold goes out, and no other does.
   claim is_permutation(
     @position.circle.standing + [(old @position).landing(move)],

@@ -290,3 +290,25 @@ test "keys that are mashed during a chant don't change which card goes out" (see
 
   expect player.press("").contains("YOUR FORTUNE")
 }
+
+// The real event loop survives a panic, but would leave a game stuck on that step.
+test "whatever you press, and whenever, each game reaches its fortune without a panic" (seed: u64) {
+  var player = Player.new(seed), rng = random.new(seed), steps = 0
+  while player.state.outcomes().size < 2 {
+    events = player.session.active_events().filter(event => match event {
+      :key(:char('q'), _) => player.state.is_mid_game()
+      :key(:char('y'), _) => false
+      else => true
+    })
+
+    if rng.below(4) == 0 and player.session.next_timeout() is some(pause) {
+      player.session.advance(pause)
+    } else {
+      player.session.send_event(events[rng.below(events.size)])
+    }
+
+    _ = player.press("")
+    steps += 1
+    expect steps < 5000 and not player.session.has_quit()
+  }
+}
