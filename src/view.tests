@@ -87,6 +87,11 @@ test "the game waits while you read the rules" {
   expect player.watch().contains("Your turn")
 }
 
+test "the rules say that only the final guesses break a tie" {
+  var player = Player.new()
+  expect player.press("?").contains("final guesses")
+}
+
 test "in the middle of a game, q asks first, and the game waits" {
   var player = Player.new()
   _ = player.press("1113\rq ")
