@@ -1,7 +1,7 @@
 # Notes
 
 ## Open questions
-- The spec doesn't say who wins. Here each hope that comes true earns a star, and the most stars win. A tie goes to whoever has the most hopes that no child guessed, so that the guessing matters.
+- The spec doesn't say who wins. Here each hope that comes true earns a star, and the most stars win. A tie goes to whoever has the most hopes that the children's final guesses miss, so that the guessing matters.
 - It doesn't say how many play, or with how many cards. Here it's you and two children, with five cards of each kind, so that everyone gets four turns.
 - "A printed fortune" is taken to mean that it's shown when a game ends, and left in the terminal when you quit. Nothing goes to a printer or a file.
 

@@ -17,7 +17,7 @@ A counting-out card game for the terminal. Fifteen jobs, homes and pets lie in a
     ║           and take till June to do the trick.              ║
     ╚════════════════════════════════════════════════════════════╝
 
-Whoever has the most hopes come true wins. A tie goes to whoever has the most hopes that no child guessed, so it pays to bluff.
+Whoever has the most hopes come true wins. A tie goes to whoever has the most hopes that the children's final guesses miss, so it pays to bluff.
 
 ## Playing
 It needs a terminal of at least 80 columns and 24 rows.

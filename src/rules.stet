@@ -21,7 +21,7 @@ const sections: List<(Text, Text)> = [
   ),
   (
     "Win",
-    "The last three cards are your fortune. Each hope that comes true earns a ★, and the most stars win. A tie goes to whoever has the most hopes that no child guessed.",
+    "The last three cards are your fortune. Each hope that comes true earns a ★, and the most stars win. A tie goes to whoever has the most hopes that the children's final guesses miss.",
   ),
 ]
 

@@ -80,7 +80,7 @@ test "the game waits while the window is too small" {
 test "the game waits while you read the rules" {
   var player = Player.new()
   _ = player.press("1113\r?")
-  expect player.watch().contains("guessed.")
+  expect player.watch().contains("guesses miss.")
   expect player.round().game.ground.turns.is_empty()
 
   _ = player.press(each("?", "\r", " ", "\x1b"))
