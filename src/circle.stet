@@ -35,7 +35,7 @@ fn draw(edit rng: Rng, kind: Kind) -> List<Card> {
   claim every card in result { card.kind == kind }
 
   pile = cards.of_kind(Card.all, kind)
-  prove pile.all_distinct(card => card) by { cases kind }
+  prove pile.all_distinct(card => card)
   rng.sample(pile, cards_per_kind)
 }
 
