@@ -38,23 +38,23 @@ It needs a terminal of at least 80 columns and 24 rows.
 | q | Quits, and prints the fortune of each game that you finished |
 
 ## What's proved
-The numbers are those of the rules in NOTES.md. Each proof is about calls that return, so none shows that the program never panics.
+The numbers are those of the rules in NOTES.md. Apart from the two in rule 3 that say so, the proofs are about calls that return, and don't show that the program never panics.
 
 1. **The count.** A phrase has as many beats as syllables. A rhyme has the sum of its lines' beats, and runs anticlockwise when an odd number of them reverse. Each beat falls on the next card that can be counted, starting from the gap, and a turn knocks out the card under the last beat and no other. The next count starts from the new gap, with the cards in their old order.
 2. **Skipping.** No beat falls on a card that's out, or on the last card of its kind.
-3. **The end.** Every turn costs one card, a game is over exactly when one of each kind is left, and the fortune is those three.
-4. **Moves.** A move changes only the phrases that it names. No phrase is lost, the rhyme is never empty, and there's always a move to make. Every allowed move is listed, only an allowed one is chanted, and the turn passes round in order.
-5. **The children can't peek.** With the same deal and the same counts, they have the same hopes and guesses, and chant and play the same moves, whatever you hope for. What a child believes about a player depends only on the deal and that player's counts. Their whispers, taunts and rows of guesses are drawn from those guesses and from what everyone can see, by code that isn't handed your hopes. The proof stops there: that the rest of the screen puts no other words in their mouths is only tested.
-6. **The preview.** Its headline names one card, and the finger is put on the same one. Confirming chants the move that was previewed, nothing can change that move during the chant, and that card goes out. The proof stops at the words and marks that are handed over to be drawn.
+3. **The end.** A deal has five different cards of each kind. Every turn costs one card, a game is over exactly when one of each kind is left, and the fortune is those three. Neither counting out an allowed move nor picking out those three can panic. Dealing again keeps the outcome of every finished game, and passes the first turn on.
+4. **Moves.** A move changes only the phrases that it names, and always changes the rhyme's length or direction. A game has six phrases, none is lost, the rhyme is never empty, and there's always a move to make. Any spare can be added or swapped for any line, and any line but an only one can be removed. Only such a move is chanted, and the turn passes round in order.
+5. **The children can't peek.** With the same deal and the same counts, they have the same hopes and guesses, and chant and play the same moves, whatever you hope for, and however you picked it. What a child believes about a player depends only on the deal and that player's counts. Their whispers, taunts and rows of guesses are made from those guesses and from what everyone can see, by code that's handed neither your hopes nor the page that shows them. The proof stops there: that your hopes change no other words on the screen, apart from your own reminders, is only tested.
+6. **The preview.** Every move that you can confirm has one. Its headline names one card, and the finger is put on the same one. Confirming chants the move that was previewed, nothing can change that move during the chant, and that card goes out. The proof stops at the words and marks that are handed over to be drawn.
 7. **The children's secrets.** Until the fortune is told, every cell of the game's page is the same after the same moves, whatever the children hope for. That includes each preview, beat and result. Aiming offers the same moves too, and the pace is the same. A child's own moves do depend on their hopes, as they're meant to.
 8. **Who wins.** You're scored on the hopes that you started the game with, and each child on the hopes that they played for. A child only knocks out one of those if every move would. A star is a hope that's in the fortune, and a secret is one that none of the last guesses about that player names. The winners are exactly those whom nobody beats on stars and then secrets, and there's always at least one.
 
 ## What's only tested
-- That a deal has five cards of each kind and six different phrases, and who goes first.
+- That the children and the screens never panic, over whole games of keys and timers at random.
 - Which guess a child names, whispers or taunts with, and that the children guess well and can be bluffed, over hundreds of simulated games.
-- What each key does, including which hopes you pick and which move you propose, and the timers.
+- What each key does, including which card or phrase a number picks, and the timers.
 - Where things are drawn, and their wording. That includes that the cards are drawn clockwise in the order that they're counted, the result of each count, the ending's rows and tally of wins, and the fortune as it's shown and printed.
 
 ## What's checked in other ways
-- As each game starts, the program checks that no card was dealt twice, that no kind is missing, and that your hopes are a job, a home and a pet.
+- As each game starts, the program checks that your hopes are a job, a home and a pet.
 - The limits in package.stet let only a round play a turn or ask a child for a move, and keep the screens from working out guesses of their own. The build checks those.
