@@ -91,6 +91,7 @@ pub fn Playground.new(dealt: [Card], take opening: Rhyme, first: Seat) -> Playgr
 pub fn deal(edit rng: Rng, first: Seat) -> Playground {
   claim every kind in Kind.all { result.dealt.count(card => card.kind == kind) == 5 }
   claim result.position.circle.standing == result.dealt and result.to_move == first
+  claim result.position.rhyme.lines.size + result.position.rhyme.spares.size == 6
 
   dealt = circle.deal(edit rng)
   Playground.new(dealt, rhyme.deal(edit rng), first)
