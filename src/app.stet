@@ -3,7 +3,7 @@ import random { Rng }
 import ./cards { Future }
 import ./children { Child, Playmates }
 import ./game { Game, Outcome, you }
-import ./playground
+import ./playground { ChildSeat, seat_after }
 import ./round { Round }
 import ./wish { Wish }
 
@@ -18,13 +18,17 @@ pub type App {
   rng: Rng,
 }
 
+// The children take turns at watching you, starting with the one who plays just after you.
+fn your_watcher(games_finished: Size) -> ChildSeat { 1 + games_finished % 2 }
+
 pub fn App.new(seed: u64) -> App {
   claim result.scene is :wishing(first) and first.ground.to_move == you
+  claim result.scene is :wishing(first) and first.ground.your_watcher == seat_after(you)
   claim result.outcomes().is_empty()
 
   var rng = random.new(seed)
   playmates = rng.sample(Child.all, 2)
-  scene = Scene.wishing(Wish.new(playground.deal(edit rng, you)))
+  scene = Scene.wishing(Wish.new(playground.deal(edit rng, you, your_watcher(0))))
   App { scene, playmates: [playmates[0], playmates[1]], rng }
 }
 
@@ -89,6 +93,12 @@ pub fn App.deal_again(edit self) {
   claim @outcomes() == (old self).outcomes()
   claim @scene is :wishing(next) and next.ground.to_move == @outcomes().size % 3
 
+  // The child after you watches you in each odd-numbered game, and in no other.
+  spec game_number = (old self).outcomes().size + 1
+  claim @scene is :wishing(next)
+    and (next.ground.your_watcher == seat_after(you)) == (game_number % 2 == 1)
+
   @earlier = @outcomes()
-  @scene = :wishing(Wish.new(playground.deal(edit @rng, @earlier.size % playground.seat_count)))
+  first = @earlier.size % playground.seat_count
+  @scene = :wishing(Wish.new(playground.deal(edit @rng, first, your_watcher(@earlier.size))))
 }

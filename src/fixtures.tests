@@ -1,7 +1,7 @@
 // A game that's laid out by hand, for tests.
 import ./cards { Card, Future }
 import ./game { Game }
-import ./playground { Playground, Seat }
+import ./playground { ChildSeat, Playground, Seat }
 import ./rhyme { Rhyme }
 
 const dealt: List<Card> = [
@@ -24,10 +24,10 @@ const dealt: List<Card> = [
 
 pub const hopes = Future { job: :astronaut, home: :treehouse, pet: :dragon }
 
-pub fn ground(first: Seat = 0) -> Playground {
-  Playground.new(dealt, Rhyme.new([:pop, :jelly, :backwards, :turn_around]), first)
+pub fn ground(first: Seat = 0, your_watcher: ChildSeat = 1) -> Playground {
+  Playground.new(dealt, Rhyme.new([:pop, :jelly, :backwards, :turn_around]), first, your_watcher)
 }
 
-pub fn new_game(first: Seat = 0, seed: u64 = 1) -> Game {
-  Game.new(ground(first), [:mina, :alfie], hopes, seed)
+pub fn new_game(first: Seat = 0, seed: u64 = 1, your_watcher: ChildSeat = 1) -> Game {
+  Game.new(ground(first, your_watcher), [:mina, :alfie], hopes, seed)
 }

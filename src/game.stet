@@ -85,6 +85,7 @@ pub spec fn Game.follows(self, before: Game, move: Move) -> Bool {
   was = before.ground
   identical(self, Game { ..before, ground: @ground })
     and @ground.dealt == was.dealt
+    and @ground.your_watcher == was.your_watcher
     and @ground.position == was.position.after(move)
     and @ground.to_move == playground.seat_after(was.to_move)
     and @ground.turns == was.turns + [Turn { seat: was.to_move, before: was.position, move }]

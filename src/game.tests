@@ -3,7 +3,7 @@ import ./odds
 
 fn dealt_game(seed: Int) -> Game {
   var rng = random.new(seed)
-  ground = playground.deal(edit rng, seed % seat_count)
+  ground = playground.deal(edit rng, seed % seat_count, 1 + seed % 2)
   futures = cards.futures(ground.dealt)
   hopes = futures[rng.below(futures.size)]
   playmates = rng.sample(Child.all, 2)
@@ -159,7 +159,7 @@ test "each child is scored on the hopes that they protected" (seed: u16) {
 }
 
 test "a child still moves when every count would cost them a hope" {
-  ground = Playground.new([:tinker, :spy, :tailor, :boot, :owl, :cat], rhyme.Rhyme.new([]), 1)
+  ground = Playground.new([:tinker, :spy, :tailor, :boot, :owl, :cat], rhyme.Rhyme.new([]), 1, 1)
   expect ground.position.reach() == [:tailor, :owl]
   var fancies = random.new(1)
   move = Child.mina.choose(ground, Future { job: :tailor, home: :boot, pet: :owl }, edit fancies)

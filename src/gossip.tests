@@ -8,7 +8,7 @@ test "nobody has a guess before the first count" {
 
 test "both children name the job that you spared, and guess nothing of those who haven't counted" {
   var ground =
-    Playground.new([:tinker, :castle, :tailor, :spy, :boot, :owl, :cat], Rhyme.new([]), 0)
+    Playground.new([:tinker, :castle, :tailor, :spy, :boot, :owl, :cat], Rhyme.new([]), 0, 1)
   expect ground.position.reach() == [:tailor, :spy]
   ground.play(:remove(:astronaut))
   jobs = guesses(ground, [:mina, :otis]).filter(guess => guess.card.kind is :job)
@@ -18,7 +18,7 @@ test "both children name the job that you spared, and guess nothing of those who
 
 test "the guesses about a player change only when that player counts" (seed: u16) {
   var rng = random.new(seed)
-  var ground = playground.deal(edit rng, 0)
+  var ground = playground.deal(edit rng, 0, 1)
   playmates = rng.sample(children.Child.all, 2)
   var said = List<Guess>()
   while not ground.position.circle.is_settled() {

@@ -37,7 +37,7 @@ test "a count points to the card that it spared, and then to one that it shelter
 
 test "however oddly someone plays, the chances for each kind add up to one" (seed: u32) {
   var rng = random.new(seed)
-  var ground = playground.deal(edit rng, 0)
+  var ground = playground.deal(edit rng, 0, 1)
   while not ground.position.circle.is_settled() {
     moves = ground.position.rhyme.moves()
     ground.play(moves[rng.below(moves.size)])

@@ -6,6 +6,7 @@ import ./rhyme { Move, Rhyme }
 
 pub const seat_count = 3
 pub type Seat = Int where 0 <= it < seat_count
+pub type ChildSeat = Int where 1 <= it < seat_count
 pub const seats: List<Seat> = [0, 1, 2]
 
 pub fn seat_after(seat: Seat) -> Seat { (seat + 1) % seat_count }
@@ -71,30 +72,41 @@ pub type Playground {
   pub readonly dealt: List<Card>,
   pub readonly position: Position,
   pub readonly to_move: Seat,
+  pub readonly your_watcher: ChildSeat,
   pub readonly turns: List<Turn> = [],
 }
   // Each turn has cost the circle one card, so a game can't go on for ever.
   claim @turns.size + @position.circle.standing.size == @dealt.size
+  // The same child watches you for the whole game.
+  claim every method { @your_watcher == old @your_watcher }
 
-pub fn Playground.new(dealt: [Card], take opening: Rhyme, first: Seat) -> Playground {
+pub fn Playground.new(
+  dealt: [Card],
+  take opening: Rhyme,
+  first: Seat,
+  your_watcher: ChildSeat,
+) -> Playground {
   // The first count starts just before the first card that was dealt.
   claim result.dealt == dealt and result.position.circle.standing == dealt
   claim result.position.rhyme == opening and result.to_move == first and result.turns.is_empty()
+  claim result.your_watcher == your_watcher
 
   Playground {
     dealt,
     position: Position { circle: Circle.new(dealt), rhyme: opening },
     to_move: first,
+    your_watcher,
   }
 }
 
-pub fn deal(edit rng: Rng, first: Seat) -> Playground {
+pub fn deal(edit rng: Rng, first: Seat, your_watcher: ChildSeat) -> Playground {
   claim every kind in Kind.all { result.dealt.count(card => card.kind == kind) == 5 }
   claim result.position.circle.standing == result.dealt and result.to_move == first
   claim result.position.rhyme.lines.size + result.position.rhyme.spares.size == 6
+  claim result.your_watcher == your_watcher
 
   dealt = circle.deal(edit rng)
-  Playground.new(dealt, rhyme.deal(edit rng), first)
+  Playground.new(dealt, rhyme.deal(edit rng), first, your_watcher)
 }
 
 pub fn Playground.play(edit self, move: Move) {

@@ -1,5 +1,5 @@
 fn small_playground() -> Playground {
-  Playground.new([:tinker, :castle, :cat, :tailor, :owl, :spy], Rhyme.new([:backwards]), 2)
+  Playground.new([:tinker, :castle, :cat, :tailor, :owl, :spy], Rhyme.new([:backwards]), 2, 1)
 }
 
 test "the count follows the rhyme as it is after the move" {
@@ -18,7 +18,7 @@ test "everyone gets four turns, and the cards that nobody knocked out are the fo
   first: Seat,
 ) {
   var rng = random.new(seed)
-  var playground = deal(edit rng, first)
+  var playground = deal(edit rng, first, 1)
   while not playground.position.circle.is_settled() {
     moves = playground.position.rhyme.moves()
     playground.play(moves[rng.below(moves.size)])

@@ -27,7 +27,7 @@ test "a gap says who made it, and the latest is where the count starts" {
 }
 
 test "a hope, a threat, the finger and the last of a kind are each marked" {
-  ground = Playground.new([:spy, :baker, :boot, :cat, :owl], Rhyme.new([]), 0)
+  ground = Playground.new([:spy, :baker, :boot, :cat, :owl], Rhyme.new([]), 0, 1)
   text =
     drawn(ground, Marks { hopes: [:cat], threatened: [:cat], finger: :baker, path: [:spy, :baker] })
   expect text.count(each("╭─pet──! ♥ ╮", "┗━━━━2━━━━━┛", "╚═══safe═══╝")) == 1
@@ -56,7 +56,7 @@ test "after any counts, the next one starts beside the gap that's marked, and go
   seed: u32,
 ) {
   var rng = random.new(seed)
-  var ground = playground.deal(edit rng, 0)
+  var ground = playground.deal(edit rng, 0, 1)
   while not ground.position.circle.is_settled() {
     moves = ground.position.rhyme.moves()
     move = moves[rng.below(moves.size)]

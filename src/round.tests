@@ -71,3 +71,17 @@ test "the only line can't be proposed for removal, but can be swapped" {
   round.pick(2)
   expect round.proposal() == :swap(:tinker_tailor, :pop)
 }
+
+test "the children hope, move and guess the same whichever of them is watching you" (seed: u64) {
+  var one = Round.new(fixtures.new_game(seed: seed, your_watcher: 1))
+  var other = Round.new(fixtures.new_game(seed: seed, your_watcher: 2))
+  while one.stage is not :over {
+    for event in [Event.aim(:clockwise), :confirm, :skip] {
+      one = one.after(event)
+      other = other.after(event)
+      expect one.stage == other.stage and one.guesses == other.guesses
+    }
+  }
+
+  expect one.game.outcome()?.hopes == other.game.outcome()?.hopes
+}

@@ -42,6 +42,10 @@ fn Player.round(self) -> Round {
   current
 }
 
+// Hopes for the first card of each kind, takes the first move that aiming finds on each turn, and
+// returns the ending.
+fn Player.play_game(edit self) -> Text { @press("111" + "      {right}\r".repeat(4) + "      ") }
+
 test "you choose a job, a home and a pet, and can go back" {
   var player = Player.new()
   expect player.press("6{backspace}").contains("Which job")
@@ -135,6 +139,16 @@ test "the fortune names the survivors, and the next game starts with the next pl
   }
 
   expect player.state.outcomes().size == 4
+}
+
+test "the children take turns at watching you, whoever goes first" {
+  var player = Player.new()
+  for (first, watcher) in [(0, 1), (1, 2), (2, 1), (0, 2), (1, 1), (2, 2), (0, 1)] {
+    _ = player.play_game()
+    ground = player.round().game.ground
+    expect ground.turns[0].seat == first and ground.your_watcher == watcher
+    _ = player.press("n")
+  }
 }
 
 test "whatever keys you mash, the card that you were shown is the one that goes out" (seed: u16) {
