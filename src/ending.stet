@@ -34,7 +34,7 @@ pub fn draw(edit page: Frame, names: [Text], outcome: Outcome, outcomes: [Outcom
 }
 
 fn fate(outcome: Outcome, seat: Seat, hope: Card) -> List<Run> {
-  title = if outcome.was_guessed(seat, hope) { " {hope.title}" } else { "({hope.title})" }
+  title = if outcome.is_secret(seat, hope) { "({hope.title})" } else { " {hope.title}" }
   if not outcome.fortune.has(hope) { return [run("✗ {title}", paint.faint)] }
   [run("★ ", paint.hope), Run { ..card_name(hope), text: title }]
 }

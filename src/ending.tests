@@ -5,7 +5,7 @@ const lucky = Future { job: :spy, home: :igloo, pet: :cat }
 const unlucky = Future { job: :baker, home: :boot, pet: :owl }
 
 fn verdict_on(hopes: [Future; 3]) -> Text {
-  verdict(Outcome { fortune: lucky, hopes }, ["You", "Mina", "Otis"])
+  verdict(Outcome { fortune: lucky, hopes, your_watcher: 1 }, ["You", "Mina", "Otis"])
 }
 
 test "the verdict names whoever won" {
@@ -18,7 +18,13 @@ test "the verdict names whoever won" {
 
 test "a hope shows whether it came true, and whether it was kept secret" {
   caught = Guess { guesser: 2, about: 1, card: :spy, percent: 50 }
-  outcome = Outcome { fortune: lucky, hopes: [lucky, lucky, unlucky], guesses: [caught] }
+  outcome = Outcome {
+    fortune: lucky,
+    hopes: [lucky, lucky, unlucky],
+    your_watcher: 1,
+    guesses: [caught],
+  }
+
   jobs =
     seats.map(seat => fate(outcome, seat, outcome.hopes[seat].job).map(part => part.text).join(""))
   expect jobs == ["★ (Spy)", "★  Spy", "✗ (Baker)"]
@@ -28,8 +34,14 @@ test "a hope shows whether it came true, and whether it was kept secret" {
 test "each player's row has their own hopes, and their wins so far" {
   mixed = Future { job: :wizard, home: :igloo, pet: :frog }
   caught = Guess { guesser: 1, about: 2, card: :frog, percent: 50 }
-  latest = Outcome { fortune: lucky, hopes: [unlucky, lucky, mixed], guesses: [caught] }
-  earlier = Outcome { fortune: lucky, hopes: [unlucky, lucky, lucky] }
+  latest = Outcome {
+    fortune: lucky,
+    hopes: [unlucky, lucky, mixed],
+    your_watcher: 1,
+    guesses: [caught],
+  }
+
+  earlier = Outcome { fortune: lucky, hopes: [unlucky, lucky, lucky], your_watcher: 1 }
   var page = paint.new_page()
   draw(edit page, ["You", "Mina", "Otis"], latest, [earlier, latest])
 

@@ -3,7 +3,7 @@ import random
 import ./cards { Card, Future }
 import ./children { Playmates }
 import ./gossip { Guess }
-import ./playground { Playground, Seat, Turn, seat_count, seats }
+import ./playground { ChildSeat, Playground, Seat, Turn, seat_count, seats }
 import ./rhyme { Move }
 
 pub const you: Seat = 0
@@ -100,7 +100,12 @@ pub fn Game.play(edit self, move: Move) {
 }
 
 // `hopes` is by seat, and `guesses` has the children's last word.
-pub data Outcome { fortune: Future, hopes: [Future; seat_count], guesses: List<Guess> = [] }
+pub data Outcome {
+  fortune: Future,
+  hopes: [Future; seat_count],
+  your_watcher: ChildSeat,
+  guesses: List<Guess> = [],
+}
 
 // This is the only way for another module to learn the children's hopes.
 pub fn Game.outcome(self) -> Outcome? {
@@ -112,6 +117,7 @@ pub fn Game.outcome(self) -> Outcome? {
       and (every card: Card {
         outcome.fortune.has(card) == @ground.position.circle.standing.has(card)
       })
+      and outcome.your_watcher == @ground.your_watcher
       and outcome.guesses == gossip.guesses(@ground, @playmates)
   }
 
@@ -119,6 +125,7 @@ pub fn Game.outcome(self) -> Outcome? {
   Outcome {
     fortune: @ground.position.circle.fortune(),
     hopes: [@your_hopes, @secrets.hopes[0], @secrets.hopes[1]],
+    your_watcher: @ground.your_watcher,
     guesses: gossip.guesses(@ground, @playmates),
   }
 }
@@ -133,17 +140,36 @@ pub fn Outcome.stars(self, seat: Seat) -> Size {
   @hopes[seat].cards().count(card => @fortune.has(card))
 }
 
-pub fn Outcome.was_guessed(self, seat: Seat, hope: Card) -> Bool {
-  @guesses.any(guess => guess.about == seat and guess.card == hope)
+pub fn Outcome.watcher_of(self, seat: Seat) -> ChildSeat {
+  // Nobody watches themselves, so each child is watched by the other.
+  claim result != seat
+  claim if seat == you { result == @your_watcher }
+
+  if seat == you { @your_watcher } else if seat == 1 { 2 } else { 1 }
+}
+
+pub fn Outcome.is_secret(self, seat: Seat, hope: Card) -> Bool {
+  watcher = @watcher_of(seat)
+  not @guesses.any(guess => guess.guesser == watcher and guess.about == seat and guess.card == hope)
 }
 
 pub fn Outcome.secrets_kept(self, seat: Seat) -> Size {
   spec hoped = @hopes[seat]
   claim result == [hoped.job, hoped.home, hoped.pet].count(hope => every guess in @guesses {
-    guess.about != seat or guess.card != hope
+    guess.guesser != @watcher_of(seat) or guess.about != seat or guess.card != hope
   })
 
-  @hopes[seat].cards().count(hope => not @was_guessed(seat, hope))
+  @hopes[seat].cards().count(hope => @is_secret(seat, hope))
+}
+
+// Whatever anyone but a player's watcher had guessed, that player would have the same secrets.
+pub proof fn only_the_watcher_counts(one: Outcome, other: Outcome, seat: Seat) {
+  require one.hopes == other.hopes and one.your_watcher == other.your_watcher
+  require one.guesses.filter(guess => guess.guesser == one.watcher_of(seat))
+    == other.guesses.filter(guess => guess.guesser == one.watcher_of(seat))
+
+  claim every hope: Card { one.is_secret(seat, hope) == other.is_secret(seat, hope) }
+  claim one.secrets_kept(seat) == other.secrets_kept(seat)
 }
 
 // Stars are often tied, so settling that by secrets is what makes a bluff worth the trouble.

@@ -137,15 +137,51 @@ test "the most stars win, then the most secrets kept, and a tie after that is sh
   fortune = Future { job: :spy, home: :igloo, pet: :cat }
   one = Future { job: :baker, home: :boot, pet: :cat }
   nothing = Future { ..one, pet: :owl }
-  outcome = Outcome { fortune, hopes: [one, fortune, nothing] }
+  outcome = Outcome { fortune, hopes: [one, fortune, nothing], your_watcher: 1 }
   expect seats.map(seat => outcome.stars(seat)) == [1, 3, 0] and outcome.winners() == [1]
-  expect Outcome { fortune, hopes: [one, nothing, one] }.winners() == [0, 2]
+  expect Outcome { fortune, hopes: [one, nothing, one], your_watcher: 1 }.winners() == [0, 2]
 
   caught = Guess { guesser: 1, about: 0, card: :baker, percent: 50 }
   missed = Guess { guesser: 1, about: 2, card: :spy, percent: 50 }
-  expect Outcome { fortune, hopes: [one, nothing, one], guesses: [caught, missed] }.winners() == [2]
-  expect Outcome { fortune, hopes: [one, nothing, nothing], guesses: [caught] }.winners() == [0]
-  expect Outcome { fortune, hopes: [nothing; 3], guesses: [caught] }.winners() == [1, 2]
+  expect Outcome {
+    fortune,
+    hopes: [one, nothing, one],
+    your_watcher: 1,
+    guesses: [caught, missed],
+  }.winners() == [2]
+
+  expect Outcome {
+    fortune,
+    hopes: [one, nothing, nothing],
+    your_watcher: 1,
+    guesses: [caught],
+  }.winners() == [0]
+
+  expect Outcome { fortune, hopes: [nothing; 3], your_watcher: 1, guesses: [caught] }.winners()
+    == [1, 2]
+}
+
+test "a hope is a secret unless its owner's watcher names it" {
+  hopes = Future { job: :spy, home: :igloo, pet: :cat }
+  guesses: List<Guess> = [
+    Guess { guesser: 1, about: 0, card: :spy, percent: 50 },
+    Guess { guesser: 1, about: 2, card: :igloo, percent: 50 },
+    Guess { guesser: 2, about: 0, card: :igloo, percent: 50 },
+    Guess { guesser: 2, about: 0, card: :cat, percent: 50 },
+    Guess { guesser: 2, about: 1, card: :cat, percent: 50 },
+  ]
+
+  // It makes no difference whether the hopes came true or were knocked out.
+  fortune = each(hopes, Future { job: :baker, home: :boot, pet: :owl })
+  first = Outcome { fortune, hopes: [hopes; 3], your_watcher: 1, guesses }
+  second = Outcome { ..first, your_watcher: 2 }
+  expect secrets_by_seat(first) == [[:igloo, :cat], [:spy, :igloo], [:spy, :cat]]
+  expect secrets_by_seat(second) == [[:spy], [:spy, :igloo], [:spy, :cat]]
+  expect first.winners() == [0, 1, 2] and second.winners() == [1, 2]
+}
+
+fn secrets_by_seat(outcome: Outcome) -> List<List<Card>> {
+  seats.map(seat => outcome.hopes[seat].cards().filter(hope => outcome.is_secret(seat, hope)))
 }
 
 test "each child is scored on the hopes that they protected" (seed: u16) {

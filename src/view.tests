@@ -331,3 +331,106 @@ test "whatever you press, and whenever, each game reaches its fortune without a 
     expect steps < 5000 and not player.session.has_quit()
   }
 }
+
+// Starts at the wish for this game, counting from 1, having played those before it.
+fn Player.at_game(seed: u64, number: Int) -> Player {
+  var player = Player.new(seed)
+  for _ in 1..number {
+    _ = player.play_game()
+    _ = player.press("n")
+  }
+
+  player
+}
+
+// Returns this player's stars and secrets, in the game that has just ended.
+fn Player.score(self, name: Str) -> (Size, Size) {
+  outcome = @round().game.outcome() else panic("the game isn't over")
+  seat = @round().sight().names().find(name) else panic("{name} isn't playing")
+  (outcome.stars(seat), outcome.secrets_kept(seat))
+}
+
+// Returns the rest of this player's row on the ending.
+fn hoped_for(name: Str, screen: Str) -> Text {
+  rest = screen.cut_text("{name} hoped for").1 else panic("{name} has no row")
+  rest.cut('\n').0.words().list().join(" ")
+}
+
+// Returns those of your hopes that this child names now.
+fn Player.named_by(self, name: Str) -> List<Card> {
+  current = @round()
+  names = current.sight().names()
+  theirs = current.guesses.filter(guess => names[guess.guesser] == name and guess.about == you)
+  theirs.map(guess => guess.card).filter(card => current.game.your_hopes.has(card))
+}
+
+test "a hope that only the other child names is still a secret" {
+  var player = Player.at_game(21, 1)
+  screen = player.play_game()
+  expect player.named_by("Otis") == [:treehouse] and player.named_by("Mina") == []
+  expect hoped_for("You", screen) == "★ (Pirate) ✗ (Treehouse) ✗ (Snail) 1 win"
+  expect player.score("You") == (1, 3) and player.score("Mina") == (1, 3)
+  expect screen.contains("You and Mina share the win!")
+}
+
+test "a finished game keeps its winners when the watcher changes" {
+  var player = Player.at_game(21, 2)
+  screen = player.play_game()
+  expect player.named_by("Mina").has(:whale) and not player.named_by("Otis").has(:whale)
+  expect hoped_for("You", screen).contains("(Whale)") and screen.contains("Otis wins!")
+  for name in ["You", "Mina", "Otis"] { expect hoped_for(name, screen).ends_with(" 1 win") }
+}
+
+test "a hope that your watcher names and then drops is a secret" {
+  var player = Player.at_game(24, 1), named = Set<Card>()
+  _ = player.press("111")
+  for _ in 0..4 {
+    _ = player.press("{right}\r      ")
+    named.extend(player.named_by("Otis"))
+  }
+
+  screen = player.press("")
+  expect named.has(:baker) and named.has(:lighthouse)
+  expect player.named_by("Otis") == [] and player.named_by("Mina") == [:whale]
+  expect player.score("You") == (2, 3) and player.score("Mina") == (2, 2)
+  expect screen.contains("You win, by keeping more secrets!")
+}
+
+test "your watcher can name a hope that's out" {
+  var player = Player.at_game(55, 1)
+  screen = player.play_game()
+  expect player.named_by("Alfie") == [:tailor] and hoped_for("You", screen).contains("✗ Tailor")
+  expect player.score("You") == (1, 2) and player.score("Poppy") == (1, 3)
+  expect screen.contains("Poppy wins, by keeping more secrets!")
+}
+
+test "when both children name hopes of yours, you lose only those that your watcher names" {
+  var player = Player.at_game(36, 2)
+  screen = player.play_game()
+  expect player.named_by("Otis") == [:goose] and player.named_by("Poppy") == [:treehouse, :goose]
+  for shown in ["(Pirate)", "(Treehouse)", " Goose "] {
+    expect hoped_for("You", screen).contains(shown)
+  }
+
+  expect player.score("You") == (2, 2) and player.score("Poppy") == (2, 2)
+  expect screen.contains("You and Poppy share the win!")
+}
+
+test "in the second game, the other child's guesses count against you" {
+  var player = Player.at_game(54, 2)
+  screen = player.play_game()
+  expect player.named_by("Mina") == [:goose] and player.named_by("Alfie") == []
+  expect player.score("You") == (1, 2) and player.score("Mina") == (1, 3)
+  expect screen.contains("Mina wins, by keeping more secrets!")
+}
+
+test "in the third game, your first watcher is back" {
+  var player = Player.at_game(63, 3)
+  screen = player.play_game()
+  expect player.named_by("Otis") == [:caravan] and player.named_by("Poppy") == []
+  expect player.score("You") == (1, 3) and player.score("Poppy") == (1, 3)
+  expect screen.contains("You and Poppy share the win!")
+  for (name, tally) in [("You", " 1 win"), ("Poppy", " 2 wins"), ("Otis", " 1 win")] {
+    expect hoped_for(name, screen).ends_with(tally)
+  }
+}
