@@ -60,9 +60,18 @@ fn guess_rows(seen: Sight, guesses: [Guess]) -> Frame {
   rows
 }
 
+fn label(seen: Sight, seat: Seat) -> List<Run> {
+  name = seen.names()[seat]
+  if seat == seen.ground.your_watcher {
+    [run("◉ {name} (watcher)", paint.strong), run(" bets")]
+  } else {
+    [run("  {name}", paint.strong), run(" bets you want")]
+  }
+}
+
 fn draw_guesses(edit rows: Frame, seen: Sight, guesses: [Guess], seat: Seat) {
   row = seat - 1
-  rows.put_row(4, row, [run(seen.names()[seat], paint.strong), run(" bets you want")])
+  rows.put_row(2, row, label(seen, seat))
   theirs = guesses.filter(guess => guess.guesser == seat and guess.about == you)
   for kind in Kind.all {
     runs: List<Run> = if theirs.first_where(guess => guess.card.kind == kind) is some(named) {

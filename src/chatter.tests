@@ -15,7 +15,7 @@ fn play_round(edit current: Round) {
 }
 
 test "each child's guesses about you are on their row, and one about a child is whispered" {
-  var current = Round.new(fixtures.new_game())
+  var current = Round.new(fixtures.new_game(your_watcher: each(1, 2)))
   expect drawn(current).text().count("no idea") == 6
     and whisper(current.sight(), current.guesses).is_empty()
 
@@ -32,7 +32,7 @@ test "each child's guesses about you are on their row, and one about a child is 
 }
 
 test "a child taunts you only about a card that they've guessed" {
-  var current = Round.new(fixtures.new_game())
+  var current = Round.new(fixtures.new_game(your_watcher: each(1, 2)))
   play_round(edit current)
   current.aim(:clockwise)
   current.confirm()

@@ -23,6 +23,7 @@ pub fn draw(edit page: Frame, names: [Text], outcome: Outcome, outcomes: [Outcom
     page.put(70, row, wins.with_noun("win", "wins"), paint.plain)
   }
 
+  paint.centered(edit page, verdict_row + 5, [run(who_watched_whom(outcome, names))])
   paint.centered(edit page, verdict_row + 6, [
     run("★ came true    ✗ knocked out    (in brackets) kept secret", paint.faint),
   ])
@@ -37,6 +38,15 @@ fn fate(outcome: Outcome, seat: Seat, hope: Card) -> List<Run> {
   title = if outcome.is_secret(seat, hope) { "({hope.title})" } else { " {hope.title}" }
   if not outcome.fortune.has(hope) { return [run("✗ {title}", paint.faint)] }
   [run("★ ", paint.hope), Run { ..card_name(hope), text: title }]
+}
+
+fn who_watched_whom(outcome: Outcome, names: [Text]) -> Text {
+  sentences = seats.map(seat => {
+    watched = if seat == you { "you" } else { names[seat] }
+    "{names[outcome.watcher_of(seat)]} watched {watched}."
+  })
+
+  sentences.join(" ")
 }
 
 fn verdict(outcome: Outcome, names: [Text]) -> Text {

@@ -66,6 +66,14 @@ fn draw(state: App) -> Frame {
       and chatter.draw never called
   }
 
+  // You wish with this game's watcher in view, and the children that you'll play.
+  claim if not state.shows_rules and state.scene is :wishing(_) { Wish.draw called }
+  claim before Wish.draw(shown, _, playmates) {
+    state.scene is :wishing(wished)
+      and shown.ground == wished.ground
+      and playmates == state.playmates
+  }
+
   // The ending shows this game's outcome, under its players' names.
   claim before ending.draw(_, names, outcome, _) {
     state.scene is :playing(current)

@@ -434,3 +434,38 @@ test "in the third game, your first watcher is back" {
     expect hoped_for(name, screen).ends_with(tally)
   }
 }
+
+test "the same watcher is shown while you choose, during play and at the end" {
+  (seed, number, watcher) = each(
+    (21, 1, "Mina"),
+    (21, 2, "Otis"),
+    (24, 1, "Otis"),
+    (55, 1, "Alfie"),
+    (36, 2, "Otis"),
+    (54, 2, "Mina"),
+    (63, 1, "Poppy"),
+    (63, 3, "Poppy"),
+  )
+
+  var player = Player.at_game(u64(seed), number)
+  for _ in 0..3 {
+    expect player.press("")
+      .contains("◉ Your watcher is {watcher}, whose final guesses count in a tie.")
+    _ = player.press("1")
+  }
+
+  while player.round().stage is not :over {
+    screen = player.press("")
+    marked = screen.lines().filter(line => line.contains("◉") or line.contains("watcher"))
+    expect marked is [row] and row.starts_with("  ◉ {watcher} (watcher) bets  ")
+    _ = player.press(match player.round().stage {
+      :choosing(_) => if player.round().proposal() is none { right } else { "\r" }
+      else => " "
+    })
+  }
+
+  names = player.round().sight().names()
+  expect player.press("").contains(
+    "{watcher} watched you. {names[2]} watched {names[1]}. {names[1]} watched {names[2]}."
+  )
+}

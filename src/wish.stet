@@ -1,7 +1,7 @@
 // Choosing your three hopes, one kind at a time, before a game.
 import extra/tui { Frame, Style }
 import ./cards { Card, Future, Kind }
-import ./children { Playmates }
+import ./children { Child, Playmates }
 import ./paint { run }
 import ./playground { Playground }
 import ./ring { Marks }
@@ -47,6 +47,10 @@ pub fn Wish.go_back(edit self) {
 }
 
 pub fn Wish.draw(self, edit page: Frame, playmates: Playmates) {
+  // You're always told who's watching you, and it's the child in the watcher's seat.
+  claim draw_watcher called
+  claim before draw_watcher(_, child) { child == playmates[@ground.your_watcher - 1] }
+
   options = @options()
   ring.draw(edit page, @ground, [], Marks { hopes: @picked, finger: options[@cursor] })
   paint.centered(edit page, 5, [
@@ -69,6 +73,7 @@ pub fn Wish.draw(self, edit page: Frame, playmates: Playmates) {
     ])
   }
 
+  draw_watcher(edit page, playmates[@ground.your_watcher - 1])
   paint.key_help(edit page, [
     ("1-5", "choose"),
     ("↑↓", "move"),
@@ -76,5 +81,12 @@ pub fn Wish.draw(self, edit page: Frame, playmates: Playmates) {
     ("Backspace", "back"),
     ("?", "rules"),
     ("q", "quit"),
+  ])
+}
+
+fn draw_watcher(edit page: Frame, watcher: Child) {
+  paint.centered(edit page, 22, [
+    run("◉ Your watcher is {watcher.title}", paint.strong),
+    run(", whose final guesses count in a tie."),
   ])
 }
