@@ -17,7 +17,9 @@ A counting-out card game for the terminal. Fifteen jobs, homes and pets lie in a
     ║           and take till June to do the trick.              ║
     ╚════════════════════════════════════════════════════════════╝
 
-Whoever has the most hopes come true wins. A tie goes to whoever has the most hopes that the children's final guesses miss, so it pays to bluff.
+Whoever has the most hopes come true wins. A tie goes to whoever has the most secrets, and players who are level on both share the win. A secret is a hope that its owner's **watcher** doesn't name in their guesses after the last count, so it pays to bluff.
+
+Each child's watcher is the other child, and they take turns at watching you. The one who plays just after you watches your first game, your third and so on, and the other watches the rest. You're told who it is as you choose your hopes, their row of guesses is marked ◉, and the ending says who watched whom. The other child still guesses at your hopes and goes after them, but can't cost you a secret.
 
 ## Playing
 It needs a terminal of at least 80 columns and 24 rows.

@@ -21,7 +21,7 @@ const sections: List<(Text, Text)> = [
   ),
   (
     "Win",
-    "The last three cards are your fortune. Each hope that comes true earns a ★, and the most stars win. A tie goes to whoever has the most hopes that the children's final guesses miss.",
+    "The last three cards are your fortune. Each hope that comes true earns a ★, and the most stars win. A tie goes to whoever has the most hopes that their watcher's final guesses miss. The children watch each other, and take turns at watching you, a game each. Only your watcher, marked ◉, counts against you.",
   ),
 ]
 
@@ -34,8 +34,8 @@ pub fn draw(edit page: Frame) {
     paint.card_name(:astronaut),
   ]
 
-  paint.centered(edit page, 1, title)
-  var row = 3
+  paint.centered(edit page, 0, title)
+  var row = 2
   for (heading, body) in sections {
     page.put(5, row, heading, paint.hope)
     for line in tui.wrap([run(body)], 63) {

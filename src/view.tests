@@ -96,6 +96,15 @@ test "the rules say that only the final guesses break a tie" {
   expect player.press("?").contains("final guesses")
 }
 
+test "the rules explain watchers, and end above the row of keys" {
+  var player = Player.new()
+  screen = player.press("?")
+  lines = screen.lines()
+  expect screen.contains(each("their watcher's final", "watch each other", "turns at watching you"))
+  expect lines[21].contains("counts against you.") and lines[22].is_blank()
+  expect lines[23].trim() == "Enter play  q quit"
+}
+
 test "in the middle of a game, q asks first, and the game waits" {
   var player = Player.new()
   _ = player.press("1113\rq ")
