@@ -49,13 +49,16 @@ The numbers are those of the rules in NOTES.md. Apart from the two in rule 3 tha
 5. **The children can't peek.** With the same deal and the same counts, they have the same hopes and guesses, and chant and play the same moves, whatever you hope for, and however you picked it. What a child believes about a player depends only on the deal and that player's counts. Their whispers, taunts and rows of guesses are made from those guesses and from what everyone can see, by code that's handed neither your hopes nor the page that shows them. The proof stops there: that your hopes change no other words on the screen, apart from your own reminders, is only tested.
 6. **The preview.** Every move that you can confirm has one. Its headline names one card, and the finger is put on the same one. Confirming chants the move that was previewed, nothing can change that move during the chant, and that card goes out. The proof stops at the words and marks that are handed over to be drawn.
 7. **The children's secrets.** Until the fortune is told, every cell of the game's page is the same after the same moves, whatever the children hope for. That includes each preview, beat and result. Aiming offers the same moves too, and the pace is the same. A child's own moves do depend on their hopes, as they're meant to.
-8. **Who wins.** You're scored on the hopes that you started the game with, and each child on the hopes that they played for. A child only knocks out one of those if every move would. A star is a hope that's in the fortune, and a secret is one that none of the last guesses about that player names. The winners are exactly those whom nobody beats on stars and then secrets, and there's always at least one.
+8. **Who wins.** You're scored on the hopes that you started the game with, and each child on the hopes that they played for. A child only knocks out one of those if every move would. A star is a hope that's in the fortune, and a secret is one that the watcher's last guesses about that player don't name. The winners are exactly those whom nobody beats on stars and then secrets, and there's always at least one.
+9. **One watcher each.** A player's watcher is one child, and never themselves. Whatever anyone else had guessed, that player would have the same secrets. Yours is the child just after you in each odd-numbered game, and the other child in the rest. A finished game keeps its own watcher, and so its winners, when you deal again.
+10. **The watcher that you're shown.** The screen where you choose your hopes always names a watcher. The game starts with that watcher, nothing in play changes it, and you're scored by the last guesses from that child's seat. The proof stops at the child whose name is handed over to be drawn. That a seat's guesses are made by the child who sits there is only tested.
 
 ## What's only tested
 - That the children and the screens never panic, over whole games of keys and timers at random.
 - Which guess a child names, whispers or taunts with, and that the children guess well and can be bluffed, over hundreds of simulated games.
+- That the children hope, move and guess the same whichever of them is watching you.
 - What each key does, including which card or phrase a number picks, and the timers.
-- Where things are drawn, and their wording. That includes that the cards are drawn clockwise in the order that they're counted, the result of each count, the ending's rows and tally of wins, and the fortune as it's shown and printed.
+- Where things are drawn, and their wording. That includes that the cards are drawn clockwise in the order that they're counted, the result of each count, the mark on your watcher's row, the ending's rows, who it says watched whom, its tally of wins, and the fortune as it's shown and printed.
 
 ## What's checked in other ways
 - As each game starts, the program checks that your hopes are a job, a home and a pet.

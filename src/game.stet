@@ -149,6 +149,11 @@ pub fn Outcome.watcher_of(self, seat: Seat) -> ChildSeat {
 }
 
 pub fn Outcome.is_secret(self, seat: Seat, hope: Card) -> Bool {
+  // Only the watcher can take a secret from its owner, and they do so by naming it.
+  claim result == every guess in @guesses {
+    if guess.about == seat and guess.card == hope { guess.guesser != @watcher_of(seat) }
+  }
+
   watcher = @watcher_of(seat)
   not @guesses.any(guess => guess.guesser == watcher and guess.about == seat and guess.card == hope)
 }

@@ -31,3 +31,15 @@ test "the guesses about a player change only when that player counts" (seed: u16
     said = latest
   }
 }
+
+test "a seat's guesses are those of the child who sits there, whoever the other is" {
+  var ground = fixtures.ground()
+  while not ground.position.circle.is_settled() { ground.play(ground.position.rhyme.moves()[0]) }
+
+  playmates: Playmates = [each(children.Child.all), each(children.Child.all)]
+  for at, child in playmates {
+    theirs = guesses(ground, playmates).filter(guess => guess.guesser == at + 1)
+    expect theirs.size > 0
+    expect theirs == guesses(ground, [child, child]).filter(guess => guess.guesser == at + 1)
+  }
+}

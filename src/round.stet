@@ -35,6 +35,8 @@ pub type Round {
       else => identical(@game, old @game)
     }
   }
+  // No key or timer changes who's watching you.
+  claim every method { @game.ground.your_watcher == old @game.ground.your_watcher }
   // You chant only the move that you proposed.
   claim every method {
     if old @stage is not :chanting(_, _)
