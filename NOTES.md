@@ -10,10 +10,12 @@ None.
 4. A turn adds, removes or swaps one phrase, and changes the rhyme's length or direction. No phrase is ever lost, and there's always a move to make.
 5. The children can't peek. They guess my hopes only from the counts that I chose, and nothing that they do or say depends on my hopes.
 6. The card that I'm shown before I count is the card that goes out.
-7. The children's hopes stay secret until the fortune is told.
+7. The children's hopes stay secret until my bets are locked and the fortune is told. Until then, nothing on the screen depends on them, except through their moves.
 8. Each player is scored on the hopes that they played for.
-9. Every player's secrets are judged by exactly one other player's guesses, and nobody else's guesses count against them.
-10. The watcher that I'm shown as I choose my hopes is the one whose guesses I'm scored by.
+9. Every player watches exactly one other, and is watched by exactly one. Their secrets are judged by that watcher's guesses, and nobody else's guesses count against them.
+10. The watcher that I'm shown as I choose my hopes is the one whose guesses I'm scored by, and the child that I'm told I watch is the one whom my bets are scored against.
+11. Once locked, my bets never change, and are the ones scored.
+12. Looking back shows each count as it really happened, and changes nothing in the game.
 
 ## Other rules
 - There are three players and fifteen cards, five of each kind.
@@ -25,14 +27,21 @@ None.
 - You play the same two of the four children until you quit. They differ in memory, suspicion, spite and whimsy.
 - A child names a guess only when one card of a kind is clearly the likeliest.
 - The children guess at each other's hopes too, and on your turn one may whisper a guess about the other.
-- Each player has one watcher in each game, and a child's is the other child. Yours is the child who plays just after you in the first, third, fifth and so on of the games since the program started, and the other child in the rest, whoever goes first.
-- You're told who's watching you while you choose your hopes. In play, their row of guesses is marked, and not by color alone. The ending says who watched whom.
+- Your watcher is the child who plays just after you in the first, third, fifth and so on of the games since the program started, and the other child in the rest, whoever goes first. You watch the child who isn't watching you, and that child watches your watcher.
+- You're told who's watching you, and whom you're watching, while you choose your hopes and in play, and not by color alone. The ending says who watched whom.
 - The child who isn't watching you still guesses at your hopes, shows those guesses, taunts you and goes after your cards.
+- After the last count's result, you bet on the job, home and pet of the child that you watch, with the cards and keys that chose your hopes. Choosing the pet locks all three, and nothing else gets you past them.
+- Your bets are your final guesses. Your watcher still whispers about the child that you watch, but those guesses don't count.
 - A secret is a hope that its owner's watcher doesn't name in their guesses after the last count. So one that was named earlier and then dropped is a secret, and a late bluff pays.
 - A hope that's been knocked out can still be guessed, or kept secret.
-- Each hope that comes true earns a star. The most stars win, then the most secrets, and players who are level on both share the win.
+- Each hope that comes true earns a star, and a watcher whose final guesses name all three of their player's hopes earns one extra. The most stars win, then the most secrets, and players who are level on both share the win.
+- The ending shows your bets, which were right, and who earned an extra star and why.
+- Looking back covers only this game's finished counts, and always opens at the latest. A count is finished once its card has gone out.
+- A spared card is any other that the player could have knocked out. A card that's left in reach is one that the next player could knock out, so the last count leaves none.
+- While you look back, ? shows the rules and returns to the same count, and q does what it would have done where you came from.
 - A finished game keeps its winners when the watcher changes.
 - You go first in the first game, and the first turn then passes round, though whoever counts last has an edge.
-- A printed fortune is one that's shown when the game ends, and left in the terminal when you quit.
-- The game waits while the rules are shown, the window is too small, or it's asking whether to quit, which it does only in the middle of a game.
-- Ctrl-C quits at once with exit code 130, and still prints the finished fortunes. Nothing is saved.
+- A printed fortune is one that's shown when the game ends, and left in the terminal when you quit. If you leave after the last count without locking your bets, it's still printed, but that game isn't scored.
+- The rules have two pages, and always open at the first. ← and → turn them, and the keys that close them do so from either.
+- The game waits while the rules are shown, you're looking back, the window is too small, or it's asking whether to quit. It asks from when your hopes are chosen until your bets are locked.
+- Ctrl-C quits at once with exit code 130, and still prints the fortunes. Nothing is saved.
