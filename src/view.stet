@@ -3,10 +3,10 @@ import extra/term_ui as ui
 import extra/tui { Frame }
 import ./app { App }
 import ./board
-import ./cards { Future }
 import ./chatter
 import ./ending
 import ./paint { page_height, page_width }
+import ./picker { Step }
 import ./round { Round }
 import ./rules
 import ./wish { Wish }
@@ -130,7 +130,9 @@ fn handle_events(edit state: App) {
   }
 
   match edit state.scene {
-    :wishing(wished) => if handle_wish(edit wished) is some(hopes) { state.start_game(hopes) }
+    :wishing(wished) => if pressed_step() is some(step) and wished.choose(step) is some(hopes) {
+      state.start_game(hopes)
+    }
     :playing(current) if current.stage is :over => if ui.is_pressed(:char('n')) {
       state.deal_again()
     }
@@ -147,12 +149,12 @@ fn pressed_number() -> Int? {
   pressed
 }
 
-fn handle_wish(edit wished: Wish) -> Future? {
-  if ui.is_pressed(:up) or ui.is_pressed(:left) { wished.move_cursor(-1) }
-  if ui.is_pressed(:down) or ui.is_pressed(:right) { wished.move_cursor(1) }
-  if ui.is_pressed(:backspace) { wished.go_back() }
-  if ui.is_pressed(:enter) { return wished.pick(wished.cursor_number()) }
-  wished.pick(try pressed_number())
+fn pressed_step() -> Step? {
+  if ui.is_pressed(:up) or ui.is_pressed(:left) { return :move_cursor(-1) }
+  if ui.is_pressed(:down) or ui.is_pressed(:right) { return :move_cursor(1) }
+  if ui.is_pressed(:backspace) { return :go_back }
+  if ui.is_pressed(:enter) { return :pick_at_cursor }
+  :pick(try pressed_number())
 }
 
 fn handle_round(edit current: Round) {

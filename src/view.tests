@@ -1,6 +1,6 @@
 // A Session runs the view with no terminal.
 import random
-import ./cards { Card }
+import ./cards { Card, Future }
 import ./fixtures
 import ./game { Game, you }
 

@@ -1,0 +1,61 @@
+// Choosing a job, a home and a pet, one kind at a time.
+import extra/tui { Frame, Style }
+import ./cards { Card, Future, Kind }
+import ./paint
+
+pub type Step = pick(number: Int) | pick_at_cursor | move_cursor(rows: Int) | go_back
+
+pub type Picker {
+  pub readonly dealt: List<Card>,
+  pub readonly picked: List<Card> = [],
+  cursor: Size = 0,
+}
+  // You pick a job and then a home, each from the circle.
+  claim @picked.size < Kind.all.size
+  claim every at, card in @picked { card.kind == Kind.all[at] and @dealt.has(card) }
+  claim every method { @dealt == old @dealt }
+
+pub fn Picker.new(dealt: [Card]) -> Picker { Picker { dealt } }
+
+pub fn Picker.kind(self) -> Kind { Kind.all[@picked.size] }
+fn Picker.options(self) -> List<Card> { cards.of_kind(@dealt, @kind()) }
+pub fn Picker.card_at_cursor(self) -> Card { @options()[@cursor] }
+
+// Returns all three cards if this step completes them.
+pub fn Picker.apply(edit self, step: Step) -> Future? {
+  match step {
+    :pick(number) => return @pick(number)
+    :pick_at_cursor => return @pick(@cursor + 1)
+    :move_cursor(rows) => @cursor = (@cursor + rows).floor_mod(@options().size)
+    :go_back => {
+      _ = @picked.pop()
+      @cursor = 0
+    }
+  }
+
+  none
+}
+
+fn Picker.pick(edit self, number: Int) -> Future? {
+  // You get the three cards that you picked, and a number with no card does nothing.
+  spec chosen = (old self).options().get(number - 1)
+  claim match (chosen, result) {
+    (some(card), some(future)) => future.cards() == old @picked + [card]
+    (some(card), none) => @picked == old @picked + [card]
+    (none, _) => result is none and @picked == old @picked
+  }
+
+  card = try @options().get(number - 1)
+  if @picked is [job, home] { return Future { job, home, pet: card } }
+  @picked.push(card)
+  @cursor = 0
+  none
+}
+
+// Lists the cards on offer, in the middle of the circle.
+pub fn Picker.draw(self, edit page: Frame) {
+  for at, card in @options() {
+    style = Style { color: paint.color(card.kind), bold: true, reverse: at == @cursor }
+    page.put(32, 7 + at, " {at + 1}  {card.title.pad_end(11)}", style)
+  }
+}
