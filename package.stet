@@ -5,7 +5,7 @@ limits src/main.stet
   may run nothing
   // A Round proves that each child plays the move that they chose, so nothing may go round it.
   only src/app may use src/game.Game.new, src/round.Round.new
-  only src/round may use src/game.Game.play, src/game.Game.child_move
+  only src/round may use src/game.Game.play, src/game.Game.child_move, src/game.Game.outcome
   only src/game may use src/children.Child.choose
   // Code that's handed your hopes can't work out a child's guesses, or speak for one.
   only src/game, src/round may use src/gossip.guesses

@@ -68,27 +68,49 @@ pub fn wishing_tells_nothing(
   )
 }
 
-pub fn App.is_mid_game(self) -> Bool { @scene is :playing(current) and not current.game.is_over() }
+pub fn App.is_mid_game(self) -> Bool {
+  @scene is :playing(current) and current.stage is not :over(_)
+}
 
-// Returns how each game has ended, including one whose fortune is just about to be shown.
+// Returns how each game has ended, including this one if your bets are locked.
 pub fn App.outcomes(self) -> List<Outcome> {
-  claim if @scene is :playing(current) and current.game.is_over() {
-    result.size == @earlier.size + 1 and result.last() == current.game.outcome()
+  claim if @scene is :playing(current) and current.stage is :over(_) {
+    result.size == @earlier.size + 1 and result.last() == current.outcome()
   } else {
     result.size == @earlier.size
   }
 
   claim @earlier.is_prefix_of(result)
 
-  if @scene is :playing(current) and current.game.outcome() is some(latest) {
+  if @scene is :playing(current) and current.outcome() is some(latest) {
     @earlier + [latest]
   } else {
     @earlier
   }
 }
 
+pub fn App.fortunes(self) -> List<Future> {
+  // A fortune is yours from the last count, whether or not you stay to bet.
+  claim if @scene is :playing(current) and current.game.is_over() {
+    result.size == @earlier.size + 1 and result.last() == current.position().circle.fortune()
+  } else {
+    result.size == @earlier.size
+  }
+
+  claim every at, outcome in @earlier { result[at] == outcome.fortune }
+
+  var fortunes = @earlier.map(outcome => outcome.fortune)
+  if @scene is :playing(current) and current.game.is_over() {
+    fortunes.push(current.position().circle.fortune())
+  }
+
+  fortunes
+}
+
 // Whoever counts last has an edge, so the players take it in turns to go first.
 pub fn App.deal_again(edit self) {
+  require not @is_mid_game()
+
   // No finished game is forgotten, or counted twice.
   claim @outcomes() == (old self).outcomes()
   claim @scene is :wishing(next) and next.ground.to_move == @outcomes().size % 3

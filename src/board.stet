@@ -4,10 +4,11 @@ import extra/tui { Frame, Run }
 import ./cards { Card, Future }
 import ./game { you }
 import ./paint { card_name, column, news_row, players_row, run }
+import ./picker { Picker }
 import ./playground { Turn, seat_after }
 import ./rhyme { Move }
 import ./ring { Marks }
-import ./sight { Selection, Sight, selection_for }
+import ./sight { Selection, Sight, Stage, selection_for }
 import ./slate
 
 // `hopes` are yours.
@@ -24,9 +25,16 @@ pub fn draw(edit page: Frame, seen: Sight, hopes: Future) {
     }
   }
 
-  // The finger is on that card too. In a chant, it's on the card under the latest beat.
+  // The finger is on that card too. In a chant, it's on the card under the latest beat, and as you
+  // bet it follows the cursor.
   claim before ring.draw(_, ground, _, marks) {
-    ground == seen.ground and marks.finger == marks.path.last() and match seen.stage {
+    finger: Card? = if seen.stage is :betting(bets) {
+      bets.card_at_cursor()
+    } else {
+      marks.path.last()
+    }
+
+    ground == seen.ground and marks.finger == finger and match seen.stage {
       :choosing(_) if seen.proposal() is some(move) => marks.path == position.path(move)
       :chanting(move, said) =>
         marks.path.size == said and marks.path.is_prefix_of(position.path(move))
@@ -39,21 +47,19 @@ pub fn draw(edit page: Frame, seen: Sight, hopes: Future) {
     :choosing(selection) => draw_prompt(edit page, seen, hopes, selection)
     :chanting(move, beats_said) => draw_chant(edit page, seen, hopes, move, beats_said)
     :counted(turn) => draw_result(edit page, seen, hopes, turn)
-    :over => panic("a game that's over has no board")
+    :betting(bets) => draw_betting(edit page, seen, hopes, bets)
+    :over(_) => panic("a game that's over has no board")
   }
 
   draw_your_hopes(edit page, seen, hopes)
-  if seen.stage is :choosing(_) {
-    paint.key_help(edit page, [
-      ("1-6", "pick"),
-      ("←→", "aim"),
-      ("↓", "another way"),
-      ("Enter", "count"),
-      ("?", "rules"),
-      ("q", "quit"),
-    ])
-  } else {
-    paint.key_help(edit page, [("Space", "hurry up"), ("?", "rules"), ("q", "quit")])
+  paint.key_help(edit page, stage_keys(seen.stage) + [("?", "rules"), ("q", "quit")])
+}
+
+fn stage_keys(stage: Stage) -> List<(Str, Str)> {
+  match stage {
+    :choosing(_) => [("1-6", "pick"), ("←→", "aim"), ("↓", "another way"), ("Enter", "count")]
+    :betting(_) => [("1-5", "bet"), ("↑↓", "move"), ("Enter", "bet"), ("Backspace", "back")]
+    else => [("Space", "hurry up")]
   }
 }
 
@@ -135,6 +141,26 @@ fn draw_result(edit page: Frame, seen: Sight, hopes: Future, turn: Turn) {
   }
 
   draw_news(edit page, deed(seen.names()[turn.seat], turn.move), detail)
+}
+
+fn draw_betting(edit page: Frame, seen: Sight, hopes: Future, bets: Picker) {
+  child = seen.names()[seen.ground.child_you_watch()]
+  draw_ring(edit page, seen, hopes, Marks { finger: bets.card_at_cursor() })
+  paint.centered(edit page, 5, [
+    run("Which {bets.kind().name} did {child} secretly hope for?", paint.strong),
+  ])
+  bets.draw(edit page)
+
+  titles = bets.picked.map(card => "the {card.title}").join(" and ")
+  so_far = if bets.picked.is_empty() { "" } else { "So far: {titles}. " }
+  draw_news(
+    edit page,
+    [
+      run("Bet on {child}'s {bets.kind().name}. ", paint.strong),
+      run("It may be a card that's out."),
+    ],
+    [run("{so_far}Choosing the pet locks all three.")],
+  )
 }
 
 fn deed(name: Str, move: Move) -> List<Run> {

@@ -18,12 +18,12 @@ pub fn draw(edit page: Frame, seen: Sight, guesses: [Guess]) {
   page.put_frame(0, players_row + 1, guess_rows(seen, guesses))
 }
 
-// The board has its own use for that row during a preview or a result.
+// The board has its own use for that row during a preview, a result or your bets.
 fn remark(seen: Sight, guesses: [Guess]) -> List<Run> {
   match seen.stage {
     :choosing(_) if seen.proposal() is none => whisper(seen, guesses)
     :chanting(move, _) => taunt(seen, guesses, seen.ground.position.landing(move))
-    :choosing(_) | :counted(_) | :over => []
+    :choosing(_) | :counted(_) | :betting(_) | :over(_) => []
   }
 }
 

@@ -1,11 +1,14 @@
 import ./cards { Future }
+import ./fixtures
 import ./gossip { Guess }
 
 const lucky = Future { job: :spy, home: :igloo, pet: :cat }
 const unlucky = Future { job: :baker, home: :boot, pet: :owl }
 
 fn verdict_on(hopes: [Future; 3]) -> Text {
-  verdict(Outcome { fortune: lucky, hopes, your_watcher: 1 }, ["You", "Mina", "Otis"])
+  verdict(Outcome { fortune: lucky, hopes, your_watcher: 1, your_bets: fixtures.bets }, [
+    "You", "Mina", "Otis",
+  ])
 }
 
 test "the verdict names whoever won" {
@@ -22,6 +25,7 @@ test "a hope shows whether it came true, and whether it was kept secret" {
     fortune: lucky,
     hopes: [lucky, lucky, unlucky],
     your_watcher: 1,
+    your_bets: fixtures.bets,
     guesses: [caught],
   }
 
@@ -38,10 +42,17 @@ test "each player's row has their own hopes, and their wins so far" {
     fortune: lucky,
     hopes: [unlucky, lucky, mixed],
     your_watcher: 1,
+    your_bets: fixtures.bets,
     guesses: [caught],
   }
 
-  earlier = Outcome { fortune: lucky, hopes: [unlucky, lucky, lucky], your_watcher: 1 }
+  earlier = Outcome {
+    fortune: lucky,
+    hopes: [unlucky, lucky, lucky],
+    your_watcher: 1,
+    your_bets: fixtures.bets,
+  }
+
   var page = paint.new_page()
   draw(edit page, ["You", "Mina", "Otis"], latest, [earlier, latest])
 

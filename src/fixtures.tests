@@ -23,6 +23,7 @@ const dealt: List<Card> = [
 ]
 
 pub const hopes = Future { job: :astronaut, home: :treehouse, pet: :dragon }
+pub const bets = Future { job: :tinker, home: :castle, pet: :whale }
 
 pub fn ground(first: Seat = 0, your_watcher: ChildSeat = 1) -> Playground {
   Playground.new(dealt, Rhyme.new([:pop, :jelly, :backwards, :turn_around]), first, your_watcher)

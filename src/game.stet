@@ -99,25 +99,27 @@ pub fn Game.play(edit self, move: Move) {
   @ground.play(move)
 }
 
-// `hopes` is by seat, and `guesses` has the children's last word.
+// `hopes` is by seat, and `guesses` has the children's last word. Yours is `your_bets`.
 pub data Outcome {
   fortune: Future,
   hopes: [Future; seat_count],
   your_watcher: ChildSeat,
+  your_bets: Future,
   guesses: List<Guess> = [],
 }
 
 // This is the only way for another module to learn the children's hopes.
-pub fn Game.outcome(self) -> Outcome? {
+pub fn Game.outcome(self, your_bets: Future) -> Outcome? {
   claim (result is not none) == @is_over()
 
-  // Everyone is scored on their own hopes, against the survivors and the children's last guesses.
+  // Everyone is scored on their own hopes, against the survivors and everyone's last guesses.
   claim if result is some(outcome) {
     (every seat: Seat { outcome.hopes[seat] == @hopes_of(seat) })
       and (every card: Card {
         outcome.fortune.has(card) == @ground.position.circle.standing.has(card)
       })
       and outcome.your_watcher == @ground.your_watcher
+      and outcome.your_bets == your_bets
       and outcome.guesses == gossip.guesses(@ground, @playmates)
   }
 
@@ -126,6 +128,7 @@ pub fn Game.outcome(self) -> Outcome? {
     fortune: @ground.position.circle.fortune(),
     hopes: [@your_hopes, @secrets.hopes[0], @secrets.hopes[1]],
     your_watcher: @ground.your_watcher,
+    your_bets,
     guesses: gossip.guesses(@ground, @playmates),
   }
 }

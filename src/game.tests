@@ -1,4 +1,5 @@
 import ./children { Child }
+import ./fixtures
 import ./odds
 
 fn dealt_game(seed: Int) -> Game {
@@ -48,7 +49,7 @@ fn exposure(game: Game, move: Move) -> F64 {
 fn played(seed: Int, manner: Manner) -> Game {
   var game = dealt_game(seed), rng = random.stream(seed, 1)
   while not game.is_over() {
-    expect game.outcome() is none
+    expect game.outcome(fixtures.bets) is none
     game.play(
       if game.ground.to_move == you { your_move(game, manner, edit rng) } else { game.child_move() }
     )
@@ -64,7 +65,7 @@ fn hundred_games(manner: Manner) -> Record {
   var record = Record {}
   for seed in 0..100 {
     game = played(seed, manner)
-    outcome = game.outcome() else panic("the game is over")
+    outcome = game.outcome(fixtures.bets) else panic("the game is over")
     record.stars += outcome.stars(you)
     record.wins += Int(outcome.winners().has(you))
     belief = Child.mina.belief(game.ground, you)
@@ -137,9 +138,20 @@ test "the most stars win, then the most secrets kept, and a tie after that is sh
   fortune = Future { job: :spy, home: :igloo, pet: :cat }
   one = Future { job: :baker, home: :boot, pet: :cat }
   nothing = Future { ..one, pet: :owl }
-  outcome = Outcome { fortune, hopes: [one, fortune, nothing], your_watcher: 1 }
+  outcome = Outcome {
+    fortune,
+    hopes: [one, fortune, nothing],
+    your_watcher: 1,
+    your_bets: fixtures.bets,
+  }
+
   expect seats.map(seat => outcome.stars(seat)) == [1, 3, 0] and outcome.winners() == [1]
-  expect Outcome { fortune, hopes: [one, nothing, one], your_watcher: 1 }.winners() == [0, 2]
+  expect Outcome {
+    fortune,
+    hopes: [one, nothing, one],
+    your_watcher: 1,
+    your_bets: fixtures.bets,
+  }.winners() == [0, 2]
 
   caught = Guess { guesser: 1, about: 0, card: :baker, percent: 50 }
   missed = Guess { guesser: 1, about: 2, card: :spy, percent: 50 }
@@ -147,6 +159,7 @@ test "the most stars win, then the most secrets kept, and a tie after that is sh
     fortune,
     hopes: [one, nothing, one],
     your_watcher: 1,
+    your_bets: fixtures.bets,
     guesses: [caught, missed],
   }.winners() == [2]
 
@@ -154,11 +167,17 @@ test "the most stars win, then the most secrets kept, and a tie after that is sh
     fortune,
     hopes: [one, nothing, nothing],
     your_watcher: 1,
+    your_bets: fixtures.bets,
     guesses: [caught],
   }.winners() == [0]
 
-  expect Outcome { fortune, hopes: [nothing; 3], your_watcher: 1, guesses: [caught] }.winners()
-    == [1, 2]
+  expect Outcome {
+    fortune,
+    hopes: [nothing; 3],
+    your_watcher: 1,
+    your_bets: fixtures.bets,
+    guesses: [caught],
+  }.winners() == [1, 2]
 }
 
 test "a hope is a secret unless its owner's watcher names it" {
@@ -173,7 +192,7 @@ test "a hope is a secret unless its owner's watcher names it" {
 
   // It makes no difference whether the hopes came true or were knocked out.
   fortune = each(hopes, Future { job: :baker, home: :boot, pet: :owl })
-  first = Outcome { fortune, hopes: [hopes; 3], your_watcher: 1, guesses }
+  first = Outcome { fortune, hopes: [hopes; 3], your_watcher: 1, your_bets: fixtures.bets, guesses }
   second = Outcome { ..first, your_watcher: 2 }
   expect secrets_by_seat(first) == [[:igloo, :cat], [:spy, :igloo], [:spy, :cat]]
   expect secrets_by_seat(second) == [[:spy], [:spy, :igloo], [:spy, :cat]]
@@ -186,7 +205,7 @@ fn secrets_by_seat(outcome: Outcome) -> List<List<Card>> {
 
 test "each child is scored on the hopes that they protected" (seed: u16) {
   game = played(seed, :careless)
-  outcome = game.outcome() else panic("the game is over")
+  outcome = game.outcome(fixtures.bets) else panic("the game is over")
   expect outcome.hopes[you] == game.your_hopes
   for turn in game.ground.turns.filter(turn => turn.seat != you) {
     own = outcome.hopes[turn.seat]

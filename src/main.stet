@@ -39,7 +39,7 @@ fn main() -> u8 {
   }
 
   // The screen has gone, so this leaves the fortunes where they can be kept.
-  for outcome in app.outcomes() { Console.print(slip.draw(outcome.fortune).text().trim_end()) }
+  for fortune in app.fortunes() { Console.print(slip.draw(fortune).text().trim_end()) }
 
   match ending {
     :quit => 0

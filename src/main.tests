@@ -42,11 +42,38 @@ test "it says so if there's no terminal" {
 
 test "a finished game's fortune is printed after the screen has closed" {
   run_as_written()
-  Stdin.after(1s, "\r111" + "\x1b[C\r      ".repeat(4))
+  Stdin.after(1s, "\r111" + "\x1b[C\r      ".repeat(4) + "111")
   Stdin.after(2s, each("q", "nq", "\x03"))
   _ = main()
   (_, some(printed)) = Stdout.out.cut_bytes(leave_screen) else panic("the screen wasn't closed")
   expect printed.contains("YOUR FORTUNE") and printed.ends_with("╝\n")
+}
+
+test "however you leave between the last count and locking your bets, that fortune is printed" {
+  run_as_written()
+  Env.arguments = ["--seed", "21"]
+  Env.trusts_arguments = true
+  to_last_result = "\r111" + "\x1b[C\r      ".repeat(3) + "\x1b[C\r     "
+  Stdin.after(1s, to_last_result + each("", "  nqn", " 44"))
+  match each(0..3) {
+    0 => {
+      Stdin.after(2s, "qy")
+      expect main() == 0
+    }
+    1 => {
+      Stdin.after(2s, "\x03")
+      expect main() == 130
+    }
+    else => {
+      Signals.after(2s, :term)
+      _ = main()
+    }
+  }
+
+  (_, some(printed)) = Stdout.out.cut_bytes(leave_screen) else panic("the screen wasn't closed")
+  expect Stdout.out.utf8_lossy().count("YOUR FORTUNE") == 1
+  expect Card.all.filter(card => printed.contains(card.title)) == [:pirate, :submarine, :goose]
+  expect not Stdout.out.contains("hoped for")
 }
 
 test "a game that's abandoned prints no fortune" {
@@ -62,10 +89,11 @@ fn survivors(edit app: App) -> Set<Card> {
   app.start_game(cards.futures(wished.ground.dealt)[0])
   :playing(started) = app.scene else panic("a game has started")
   var current = copy started
-  while current.stage is not :over {
+  while current.stage is not :over(_) {
     current.aim(:clockwise)
     current.confirm()
     current.skip()
+    current.bet(:pick(1))
   }
 
   app.scene = :playing(current)
@@ -77,7 +105,7 @@ test "each fortune that's printed names its game's survivors, and a seed repeats
   run_as_written()
   Env.arguments = ["--seed", "7"]
   Env.trusts_arguments = true
-  one_game = "111" + "      \x1b[C\r".repeat(4) + "      "
+  one_game = "111" + "      \x1b[C\r".repeat(4) + "      111"
   Stdin.after(1s, "\r{one_game}n{one_game}q")
   expect main() == 0
 

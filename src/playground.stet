@@ -11,6 +11,8 @@ pub const seats: List<Seat> = [0, 1, 2]
 
 pub fn seat_after(seat: Seat) -> Seat { (seat + 1) % seat_count }
 
+pub fn other_child(seat: ChildSeat) -> ChildSeat { seat_count - seat }
+
 pub data Position { circle: Circle, rhyme: Rhyme }
 
 pub fn Position.allows(self, move: Move) -> Bool {
@@ -136,6 +138,8 @@ pub fn Playground.play(edit self, move: Move) {
   @position = @position.after(move)
   @to_move = seat_after(@to_move)
 }
+
+pub fn Playground.child_you_watch(self) -> ChildSeat { other_child(@your_watcher) }
 
 pub fn Playground.turns_by(self, seat: Seat) -> List<Turn> {
   @turns.filter(turn => turn.seat == seat)

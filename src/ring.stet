@@ -37,7 +37,8 @@ pub fn draw(edit page: Frame, ground: Playground, names: [Text], marks: Marks) {
   for place, card in ground.dealt {
     area = Area { left: corners[place].0, top: corners[place].1, width: 12, height: 3 }
     if ground.turns.find_where(turn => turn.knocked_out() == card) is some(at) {
-      draw_gap(edit page, area, card, names[ground.turns[at].seat], at == ground.turns.size - 1)
+      is_start = at == ground.turns.size - 1
+      draw_gap(edit page, area, card, names[ground.turns[at].seat], is_start, marks)
     } else {
       draw_card(edit page, area, card, ground.position.circle.is_safe(card), marks)
     }
@@ -46,12 +47,13 @@ pub fn draw(edit page: Frame, ground: Playground, names: [Text], marks: Marks) {
   if ground.turns.is_empty() { paint.centered(edit page, 1, [run("◂▸", paint.strong)]) }
 }
 
-fn draw_gap(edit page: Frame, area: Area, card: Card, culprit: Str, is_start: Bool) {
+fn draw_gap(edit page: Frame, area: Area, card: Card, culprit: Str, is_start: Bool, marks: Marks) {
   if is_start {
     paint.centered(edit page, area.top, [run("◂ start ▸", paint.strong)], area.middle())
   }
 
-  paint.centered(edit page, area.top + 1, [run(card.title, paint.crossed_out)], area.middle())
+  style = Style { ..paint.crossed_out, reverse: marks.finger == card }
+  paint.centered(edit page, area.top + 1, [run(card.title, style)], area.middle())
   paint.centered(edit page, area.bottom(), [run("✗ {culprit}", paint.faint)], area.middle())
 }
 

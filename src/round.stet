@@ -1,9 +1,11 @@
-// A game as it's played out: trying moves on your turn, and chanting each count a beat at a time.
+// A game as it's played out: trying moves on your turn, chanting each count a beat at a time, and
+// then placing your bets.
 part lemmas/round
 
 import ./circle { Direction }
-import ./game { Game, you }
+import ./game { Game, Outcome, you }
 import ./gossip { Guess }
+import ./picker { Picker, Step }
 import ./playground { Position }
 import ./rhyme { Move, Phrase }
 import ./sight { Selection, Sight, Stage, selection_for }
@@ -16,11 +18,13 @@ pub type Round {
   // The guesses are never stale, and are made from nothing but the playground.
   claim @guesses == gossip.guesses(@game.ground, @game.playmates)
   // You choose only on your turn, every move is allowed, and a result is that of the latest count.
+  // You bet after the last count, on any of the cards that were dealt.
   claim match @stage {
     :choosing(_) => @game.ground.to_move == you and not @game.is_over()
     :chanting(move, _) => @game.ground.position.allows(move)
     :counted(turn) => @game.ground.turns.last() == turn
-    :over => @game.is_over()
+    :betting(bets) => @game.is_over() and bets.dealt == @game.ground.dealt
+    :over(_) => @game.is_over()
   }
   // A child chants the move that they chose, which `children_cannot_peek` is about.
   claim if @stage is :chanting(move, _) and @game.ground.to_move != you {
@@ -45,6 +49,10 @@ pub type Round {
       (old self).proposal() == move
     }
   }
+  // Once your bets are locked, no key or timer changes them.
+  claim every method {
+    if old @stage is :over(_) { @stage == old @stage }
+  }
 
 pub fn Round.new(take game: Game) -> Round {
   claim identical(result.game, game)
@@ -56,7 +64,7 @@ pub fn Round.new(take game: Game) -> Round {
 }
 
 fn next_stage(game: Game) -> Stage {
-  if game.is_over() { return :over }
+  if game.is_over() { return :betting(Picker.new(game.ground.dealt)) }
   if game.ground.to_move == you { :choosing(Selection {}) } else { :chanting(game.child_move(), 0) }
 }
 
@@ -121,12 +129,28 @@ pub fn Round.confirm(edit self) {
   if @proposal() is some(move) { @stage = :chanting(move, 1) }
 }
 
+pub fn Round.bet(edit self, step: Step) {
+  :betting(bets) = edit @stage else return
+  if bets.apply(step) is some(locked) { @stage = :over(locked) }
+}
+
+pub fn Round.outcome(self) -> Outcome? {
+  // There's none until your bets are locked, and those are the ones that are scored.
+  claim (result is not none) == (@stage is :over(_))
+  claim if result is some(outcome) {
+    @stage == :over(outcome.your_bets) and outcome == @game.outcome(outcome.your_bets)
+  }
+
+  :over(bets) = @stage else return none
+  @game.outcome(bets)
+}
+
 // Returns how long to wait before `advance`, or none if it's waiting for you.
 pub fn Round.pause(self) -> Duration? {
-  claim (result is none) == (@stage is :choosing(_) | :over)
+  claim (result is none) == (@stage is :choosing(_) | :betting(_) | :over(_))
 
   match @stage {
-    :choosing(_) | :over => none
+    :choosing(_) | :betting(_) | :over(_) => none
     :chanting(_, 0) => 1800ms
     :chanting(move, beats_said) => if beats_said < @beats(move) { 280ms } else { 800ms }
     :counted(_) => 1500ms
@@ -141,7 +165,7 @@ pub fn Round.advance(edit self) {
     :chanting(move, said) if said < (old self).beats(move) => @stage == :chanting(move, said + 1)
     :chanting(_, _) => @stage is :counted(_)
     :counted(_) => @stage is not :counted(_)
-    :choosing(_) | :over => @stage == old @stage
+    :choosing(_) | :betting(_) | :over(_) => @stage == old @stage
   }
 
   if @stage is :chanting(move, beats_said) and beats_said < @beats(move) {
@@ -154,7 +178,7 @@ pub fn Round.advance(edit self) {
 // Goes straight on to the next stage.
 pub fn Round.skip(edit self) {
   match @stage {
-    :choosing(_) | :over => {}
+    :choosing(_) | :betting(_) | :over(_) => {}
     :chanting(move, _) => {
       @game.play(move)
       @guesses = gossip.guesses(@game.ground, @game.playmates)

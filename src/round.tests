@@ -75,13 +75,13 @@ test "the only line can't be proposed for removal, but can be swapped" {
 test "the children hope, move and guess the same whichever of them is watching you" (seed: u64) {
   var one = Round.new(fixtures.new_game(seed: seed, your_watcher: 1))
   var other = Round.new(fixtures.new_game(seed: seed, your_watcher: 2))
-  while one.stage is not :over {
-    for event in [Event.aim(:clockwise), :confirm, :skip] {
+  while one.stage is not :over(_) {
+    for event in [Event.aim(:clockwise), :confirm, :skip, :bet(:pick(1))] {
       one = one.after(event)
       other = other.after(event)
       expect one.stage == other.stage and one.guesses == other.guesses
     }
   }
 
-  expect one.game.outcome()?.hopes == other.game.outcome()?.hopes
+  expect one.outcome()?.hopes == other.outcome()?.hopes
 }

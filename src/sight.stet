@@ -1,6 +1,8 @@
 // What an onlooker could see of a round. Nobody's hopes are here, so a screen that's drawn from it
 // can't give them away.
+import ./cards { Future }
 import ./children { Playmates }
+import ./picker { Picker }
 import ./playground { Playground, Position, Turn }
 import ./rhyme { Move, Phrase }
 
@@ -29,7 +31,8 @@ pub type Stage =
   // The move isn't played until its last beat has been chanted.
   | chanting(move: Move, beats_said: Size)
   | counted(Turn)
-  | over
+  | betting(Picker)
+  | over(bets: Future)
 
 // Returns the move that you've picked, if it's your turn and that move is allowed.
 pub fn Stage.proposal(self, position: Position) -> Move? {

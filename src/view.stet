@@ -55,7 +55,7 @@ fn draw(state: App) -> Frame {
 
   claim if not state.shows_rules
       and state.scene is :playing(current)
-      and current.stage is not :over {
+      and current.stage is not :over(_) {
     board.draw called and chatter.draw called
   }
 
@@ -77,7 +77,7 @@ fn draw(state: App) -> Frame {
   // The ending shows this game's outcome, under its players' names.
   claim before ending.draw(_, names, outcome, _) {
     state.scene is :playing(current)
-      and current.game.outcome() == outcome
+      and current.outcome() == outcome
       and names == current.sight().names()
   }
 
@@ -90,8 +90,8 @@ fn draw(state: App) -> Frame {
   page.put(0, 0, "Tinker, Tailor, Astronaut", paint.faint)
   match state.scene {
     :wishing(wished) => wished.draw(edit page, state.playmates)
-    :playing(current) if current.stage is :over => {
-      outcome = current.game.outcome() else panic("the game is over")
+    :playing(current) if current.stage is :over(_) => {
+      outcome = current.outcome() else panic("the game is over")
       ending.draw(edit page, current.sight().names(), outcome, state.outcomes())
     }
     :playing(current) => {
@@ -104,12 +104,12 @@ fn draw(state: App) -> Frame {
   page
 }
 
-// Until the fortune is told, no screen depends on the children's hopes. That includes each preview,
-// chant and result, and every cell's style.
+// Until your bets are locked, no screen depends on the children's hopes. That includes each
+// preview, chant, result and bet, and every cell's style.
 pub proof fn screen_hides_childrens_hopes(state: App, other_state: App) {
   require state.scene is :playing(one)
     and other_state.scene is :playing(other)
-    and one.stage is not :over
+    and one.stage is not :over(_)
     and one.sight() == other.sight()
     and one.game.your_hopes == other.game.your_hopes
   require state.shows_rules == other_state.shows_rules
@@ -133,8 +133,11 @@ fn handle_events(edit state: App) {
     :wishing(wished) => if pressed_step() is some(step) and wished.choose(step) is some(hopes) {
       state.start_game(hopes)
     }
-    :playing(current) if current.stage is :over => if ui.is_pressed(:char('n')) {
+    :playing(current) if current.stage is :over(_) => if ui.is_pressed(:char('n')) {
       state.deal_again()
+    }
+    :playing(current) if current.stage is :betting(_) => if pressed_step() is some(step) {
+      current.bet(step)
     }
     :playing(current) => handle_round(edit current)
   }

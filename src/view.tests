@@ -42,9 +42,16 @@ fn Player.round(self) -> Round {
   current
 }
 
-// Hopes for the first card of each kind, takes the first move that aiming finds on each turn, and
-// returns the ending.
-fn Player.play_game(edit self) -> Text { @press("111" + "      {right}\r".repeat(4) + "      ") }
+// Takes the first move that aiming finds on each turn, and stops where you're asked to bet.
+fn Player.play_counts(edit self, hopes: Str = "111") -> Text {
+  @press(hopes + "      {right}\r".repeat(4) + "      ")
+}
+
+// Returns the ending.
+fn Player.play_game(edit self, bets: Str = "111") -> Text {
+  _ = @play_counts()
+  @press(bets)
+}
 
 test "you choose a job, a home and a pet, and can go back" {
   var player = Player.new()
@@ -133,7 +140,8 @@ test "the fortune names the survivors, and the next game starts with the next pl
       expect not player.press("n{right}\r").contains("hoped for")
     }
 
-    screen = player.watch()
+    expect player.watch().contains("Which job did")
+    screen = player.press("111")
     ground = player.round().game.ground
     expect ground.turns[0].seat == first
     paper = screen.lines().filter(line => line.contains("║")).join("")
@@ -177,7 +185,7 @@ test "whatever keys you mash, the card that you were shown is the one that goes 
     _ = player.press("     ")
   }
 
-  expect player.press("").contains("YOUR FORTUNE")
+  expect player.press("111").contains("YOUR FORTUNE")
 }
 
 // Returns each screen of one turn: on yours the prompt and a preview of every move, and then each
@@ -278,7 +286,7 @@ test "after the same counts, the children say and do the same whatever you hope 
 }
 
 test "whichever keys you wish with, the children hope for the same cards and make the same moves" {
-  counts = "{right}\r      ".repeat(4)
+  counts = "{right}\r      ".repeat(4) + "111"
   var player = Player.new(), other = Player.new()
   _ = player.press("111{counts}")
   _ = other.press(each("234", "{down}\r{up}\r{up}\r", "5{backspace}43{down}\r") + counts)
@@ -316,7 +324,7 @@ test "keys that are mashed during a chant don't change which card goes out" (see
     _ = player.press("     ")
   }
 
-  expect player.press("").contains("YOUR FORTUNE")
+  expect player.press("111").contains("YOUR FORTUNE")
 }
 
 // The real event loop survives a panic, but would leave a game stuck on that step.
@@ -354,7 +362,7 @@ fn Player.at_game(seed: u64, number: Int) -> Player {
 
 // Returns this player's stars and secrets, in the game that has just ended.
 fn Player.score(self, name: Str) -> (Size, Size) {
-  outcome = @round().game.outcome() else panic("the game isn't over")
+  outcome = @round().outcome() else panic("the game isn't over")
   seat = @round().sight().names().find(name) else panic("{name} isn't playing")
   (outcome.stars(seat), outcome.secrets_kept(seat))
 }
@@ -398,7 +406,7 @@ test "a hope that your watcher names and then drops is a secret" {
     named.extend(player.named_by("Otis"))
   }
 
-  screen = player.press("")
+  screen = player.press("111")
   expect named.has(:baker) and named.has(:lighthouse)
   expect player.named_by("Otis") == [] and player.named_by("Mina") == [:whale]
   expect player.score("You") == (2, 3) and player.score("Mina") == (2, 2)
@@ -463,12 +471,13 @@ test "the same watcher is shown while you choose, during play and at the end" {
     _ = player.press("1")
   }
 
-  while player.round().stage is not :over {
+  while player.round().stage is not :over(_) {
     screen = player.press("")
     marked = screen.lines().filter(line => line.contains("◉") or line.contains("watcher"))
     expect marked is [row] and row.starts_with("  ◉ {watcher} (watcher) bets  ")
     _ = player.press(match player.round().stage {
       :choosing(_) => if player.round().proposal() is none { right } else { "\r" }
+      :betting(_) => "1"
       else => " "
     })
   }
@@ -477,4 +486,43 @@ test "the same watcher is shown while you choose, during play and at the end" {
   expect player.press("").contains(
     "{watcher} watched you. {names[2]} watched {names[1]}. {names[1]} watched {names[2]}."
   )
+}
+
+test "after the last count you bet, on the cards and with the keys that chose your hopes" {
+  var player = Player.new(21)
+  screen = player.play_counts()
+  expect screen.contains("Which job did Otis secretly hope for?")
+  for at, title in ["Pirate", "Spy", "Astronaut", "Wizard", "Baker"] {
+    expect screen.contains(" {at + 1}  {title}")
+  }
+
+  for name in ["You", "Mina", "Otis"] { expect screen.count("✗ {name}") == 4 }
+
+  expect player.press("641").contains("So far: the Wizard and the Treehouse.")
+  expect player.press(backspace).contains("Which home did Otis")
+  expect player.press(each("43", "{up}{left}\r{down}{right}\r")).contains("YOUR FORTUNE")
+  expect player.round().outcome()?.your_bets == Future { job: :wizard, home: :igloo, pet: :goose }
+}
+
+test "only choosing the pet gets you past the bets, and then no key changes them" {
+  var player = Player.new(21)
+  var screen = player.play_counts()
+  for bet in ["4", "4", "3"] {
+    expect not screen.contains("FORTUNE") and not screen.contains("hoped for")
+    expect player.press(" n") == screen and player.watch() == screen
+    screen = player.press(bet)
+  }
+
+  locked = player.state.outcomes()
+  expect player.press("{backspace}1{up}\r ") == screen
+  expect player.press("n").contains("Which job do you") and player.state.outcomes() == locked
+}
+
+test "while you're betting, q asks first" {
+  var player = Player.new(21)
+  _ = player.play_counts()
+  screen = player.press(each("", "4{down}"))
+  expect player.press("q1").contains("Go home") and not player.session.has_quit()
+  expect player.press("n") == screen
+  expect not player.press("qy").contains("hoped for") and player.session.has_quit()
 }

@@ -36,6 +36,8 @@ fn main() {
 
   // Aim, count, and hurry through all three players' chants.
   for _ in 0..4 { terminal.add("\x1b[C\r      ".bytes) }
+  wait_for(terminal, edit screen, "Which job did")
+  terminal.add("111".bytes)
   wait_for(terminal, edit screen, "YOUR FORTUNE")
   terminal.add("q".bytes)
 

@@ -1,7 +1,7 @@
 // Proofs about more than one call of a Round's methods. The game itself calls none of these.
 part of round
 
-pub type Event = pick(Int) | aim(Direction) | try_another_way | confirm | advance | skip
+pub type Event = pick(Int) | aim(Direction) | try_another_way | confirm | advance | skip | bet(Step)
 
 fn Round.after(self, event: Event) -> Round {
   var next = copy self
@@ -12,6 +12,7 @@ fn Round.after(self, event: Event) -> Round {
     :confirm => next.confirm()
     :advance => next.advance()
     :skip => next.skip()
+    :bet(step) => next.bet(step)
   }
 
   next
