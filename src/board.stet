@@ -52,6 +52,7 @@ pub fn draw(edit page: Frame, seen: Sight, hopes: Future) {
   }
 
   draw_your_hopes(edit page, seen, hopes)
+  draw_whom_you_watch(edit page, seen.names()[seen.ground.child_you_watch()])
   paint.key_help(edit page, stage_keys(seen.stage) + [("?", "rules"), ("q", "quit")])
 }
 
@@ -189,4 +190,9 @@ fn draw_your_hopes(edit page: Frame, seen: Sight, hopes: Future) {
 
     page.put_row(column(card.kind), players_row, runs)
   }
+}
+
+fn draw_whom_you_watch(edit page: Frame, name: Str) {
+  words = "You're watching {name}"
+  page.put(paint.page_width - 1 - words.size, 0, words, paint.strong)
 }

@@ -41,7 +41,7 @@ fn fate(outcome: Outcome, seat: Seat, hope: Card) -> List<Run> {
 }
 
 fn who_watched_whom(outcome: Outcome, names: [Text]) -> Text {
-  sentences = seats.map(seat => {
+  sentences = [you, outcome.watched_by(you), outcome.watcher_of(you)].map(seat => {
     watched = if seat == you { "you" } else { names[seat] }
     "{names[outcome.watcher_of(seat)]} watched {watched}."
   })

@@ -37,13 +37,11 @@ test "a hope shows whether it came true, and whether it was kept secret" {
 
 test "each player's row has their own hopes, and their wins so far" {
   mixed = Future { job: :wizard, home: :igloo, pet: :frog }
-  caught = Guess { guesser: 1, about: 2, card: :frog, percent: 50 }
   latest = Outcome {
     fortune: lucky,
     hopes: [unlucky, lucky, mixed],
     your_watcher: 1,
-    your_bets: fixtures.bets,
-    guesses: [caught],
+    your_bets: Future { ..fixtures.bets, pet: :frog },
   }
 
   earlier = Outcome {

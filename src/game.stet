@@ -139,33 +139,62 @@ pub fn Outcome.stars(self, seat: Seat) -> Size {
     == Int(hoped.job == @fortune.job)
       + Int(hoped.home == @fortune.home)
       + Int(hoped.pet == @fortune.pet)
+      + Int(@has_extra_star(seat))
 
-  @hopes[seat].cards().count(card => @fortune.has(card))
+  @hopes[seat].cards().count(card => @fortune.has(card)) + Int(@has_extra_star(seat))
 }
 
-pub fn Outcome.watcher_of(self, seat: Seat) -> ChildSeat {
-  // Nobody watches themselves, so each child is watched by the other.
+pub fn Outcome.has_extra_star(self, seat: Seat) -> Bool {
+  // It takes naming all three hopes of the player that they watch.
+  claim every player: Seat {
+    hoped = @hopes[player]
+    if @watcher_of(player) == seat {
+      result == every hope in [hoped.job, hoped.home, hoped.pet] { @names(seat, player, hope) }
+    }
+  }
+
+  @secrets_kept(@watched_by(seat)) == 0
+}
+
+pub fn Outcome.watcher_of(self, seat: Seat) -> Seat {
+  // Nobody watches themselves. You watch the child who isn't watching you, and nobody else.
   claim result != seat
   claim if seat == you { result == @your_watcher }
+  claim (result == you) == (seat != you and seat != @your_watcher)
 
-  if seat == you { @your_watcher } else if seat == 1 { 2 } else { 1 }
+  if seat == you { return @your_watcher }
+  if seat == @your_watcher { playground.other_child(@your_watcher) } else { you }
+}
+
+pub fn Outcome.watched_by(self, watcher: Seat) -> Seat {
+  // Everyone watches exactly one player.
+  claim every seat: Seat { (@watcher_of(seat) == watcher) == (seat == result) }
+
+  if watcher == you { return playground.other_child(@your_watcher) }
+  if watcher == @your_watcher { you } else { @your_watcher }
+}
+
+// Returns whether this card is among one player's final guesses about another.
+spec fn Outcome.names(self, guesser: Seat, about: Seat, card: Card) -> Bool {
+  if guesser == you { return about == @watched_by(you) and @your_bets.has(card) }
+  any guess in @guesses {
+    guess.guesser == guesser and guess.about == about and guess.card == card
+  }
 }
 
 pub fn Outcome.is_secret(self, seat: Seat, hope: Card) -> Bool {
   // Only the watcher can take a secret from its owner, and they do so by naming it.
-  claim result == every guess in @guesses {
-    if guess.about == seat and guess.card == hope { guess.guesser != @watcher_of(seat) }
-  }
+  claim result == not @names(@watcher_of(seat), seat, hope)
 
   watcher = @watcher_of(seat)
+  if watcher == you { return not @your_bets.has(hope) }
   not @guesses.any(guess => guess.guesser == watcher and guess.about == seat and guess.card == hope)
 }
 
 pub fn Outcome.secrets_kept(self, seat: Seat) -> Size {
   spec hoped = @hopes[seat]
-  claim result == [hoped.job, hoped.home, hoped.pet].count(hope => every guess in @guesses {
-    guess.guesser != @watcher_of(seat) or guess.about != seat or guess.card != hope
-  })
+  claim result
+    == [hoped.job, hoped.home, hoped.pet].count(hope => not @names(@watcher_of(seat), seat, hope))
 
   @hopes[seat].cards().count(hope => @is_secret(seat, hope))
 }
@@ -173,8 +202,12 @@ pub fn Outcome.secrets_kept(self, seat: Seat) -> Size {
 // Whatever anyone but a player's watcher had guessed, that player would have the same secrets.
 pub proof fn only_the_watcher_counts(one: Outcome, other: Outcome, seat: Seat) {
   require one.hopes == other.hopes and one.your_watcher == other.your_watcher
-  require one.guesses.filter(guess => guess.guesser == one.watcher_of(seat))
-    == other.guesses.filter(guess => guess.guesser == one.watcher_of(seat))
+  require if one.watcher_of(seat) == you {
+    one.your_bets == other.your_bets
+  } else {
+    one.guesses.filter(guess => guess.guesser == one.watcher_of(seat))
+      == other.guesses.filter(guess => guess.guesser == one.watcher_of(seat))
+  }
 
   claim every hope: Card { one.is_secret(seat, hope) == other.is_secret(seat, hope) }
   claim one.secrets_kept(seat) == other.secrets_kept(seat)

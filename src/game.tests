@@ -146,42 +146,19 @@ test "the most stars win, then the most secrets kept, and a tie after that is sh
   }
 
   expect seats.map(seat => outcome.stars(seat)) == [1, 3, 0] and outcome.winners() == [1]
-  expect Outcome {
-    fortune,
-    hopes: [one, nothing, one],
-    your_watcher: 1,
-    your_bets: fixtures.bets,
-  }.winners() == [0, 2]
+  expect Outcome { ..outcome, hopes: [one, nothing, one] }.winners() == [0, 2]
 
   caught = Guess { guesser: 1, about: 0, card: :baker, percent: 50 }
   missed = Guess { guesser: 1, about: 2, card: :spy, percent: 50 }
-  expect Outcome {
-    fortune,
-    hopes: [one, nothing, one],
-    your_watcher: 1,
-    your_bets: fixtures.bets,
-    guesses: [caught, missed],
-  }.winners() == [2]
-
-  expect Outcome {
-    fortune,
-    hopes: [one, nothing, nothing],
-    your_watcher: 1,
-    your_bets: fixtures.bets,
-    guesses: [caught],
-  }.winners() == [0]
-
-  expect Outcome {
-    fortune,
-    hopes: [nothing; 3],
-    your_watcher: 1,
-    your_bets: fixtures.bets,
-    guesses: [caught],
-  }.winners() == [1, 2]
+  expect Outcome { ..outcome, hopes: [one, nothing, one], guesses: [caught, missed] }.winners()
+    == [2]
+  expect Outcome { ..outcome, hopes: [one, nothing, nothing], guesses: [caught] }.winners() == [0]
+  expect Outcome { ..outcome, hopes: [nothing; 3], guesses: [caught] }.winners() == [1, 2]
 }
 
 test "a hope is a secret unless its owner's watcher names it" {
   hopes = Future { job: :spy, home: :igloo, pet: :cat }
+  your_bets = Future { ..fixtures.bets, job: :spy }
   guesses: List<Guess> = [
     Guess { guesser: 1, about: 0, card: :spy, percent: 50 },
     Guess { guesser: 1, about: 2, card: :igloo, percent: 50 },
@@ -192,11 +169,30 @@ test "a hope is a secret unless its owner's watcher names it" {
 
   // It makes no difference whether the hopes came true or were knocked out.
   fortune = each(hopes, Future { job: :baker, home: :boot, pet: :owl })
-  first = Outcome { fortune, hopes: [hopes; 3], your_watcher: 1, your_bets: fixtures.bets, guesses }
+  first = Outcome { fortune, hopes: [hopes; 3], your_watcher: 1, your_bets, guesses }
   second = Outcome { ..first, your_watcher: 2 }
-  expect secrets_by_seat(first) == [[:igloo, :cat], [:spy, :igloo], [:spy, :cat]]
-  expect secrets_by_seat(second) == [[:spy], [:spy, :igloo], [:spy, :cat]]
+  expect secrets_by_seat(first) == [[:igloo, :cat], [:spy, :igloo], [:igloo, :cat]]
+  expect secrets_by_seat(second) == [[:spy], [:igloo, :cat], [:spy, :cat]]
   expect first.winners() == [0, 1, 2] and second.winners() == [1, 2]
+}
+
+test "a child earns an extra star only by naming all three hopes of the player that they watch" {
+  hopes = fixtures.hopes
+  guesser: Seat = each(1, 2)
+  about = each(seats)
+  named = each(2, 3)
+  outcome = Outcome {
+    fortune: hopes,
+    hopes: [hopes; 3],
+    your_watcher: each(1, 2),
+    your_bets: fixtures.bets,
+    guesses: hopes.cards()[..named].map(card => Guess { guesser, about, card, percent: 50 }),
+  }
+
+  watched = if guesser == outcome.your_watcher { you } else { outcome.your_watcher }
+  for seat in seats {
+    expect outcome.stars(seat) == 3 + Int(seat == guesser and about == watched and named == 3)
+  }
 }
 
 fn secrets_by_seat(outcome: Outcome) -> List<List<Card>> {

@@ -349,11 +349,11 @@ test "whatever you press, and whenever, each game reaches its fortune without a 
   }
 }
 
-// Starts at the wish for this game, counting from 1, having played those before it.
-fn Player.at_game(seed: u64, number: Int) -> Player {
+// Starts at the wish for this game, counting from 1, having played those before it with these bets.
+fn Player.at_game(seed: u64, number: Int, bets: Str = "111") -> Player {
   var player = Player.new(seed)
   for _ in 1..number {
-    _ = player.play_game()
+    _ = player.play_game(bets)
     _ = player.press("n")
   }
 
@@ -383,7 +383,7 @@ fn Player.named_by(self, name: Str) -> List<Card> {
 
 test "a hope that only the other child names is still a secret" {
   var player = Player.at_game(21, 1)
-  screen = player.play_game()
+  screen = player.play_game("413")
   expect player.named_by("Otis") == [:treehouse] and player.named_by("Mina") == []
   expect hoped_for("You", screen) == "★ (Pirate) ✗ (Treehouse) ✗ (Snail) 1 win"
   expect player.score("You") == (1, 3) and player.score("Mina") == (1, 3)
@@ -391,7 +391,7 @@ test "a hope that only the other child names is still a secret" {
 }
 
 test "a finished game keeps its winners when the watcher changes" {
-  var player = Player.at_game(21, 2)
+  var player = Player.at_game(21, 2, "413")
   screen = player.play_game()
   expect player.named_by("Mina").has(:whale) and not player.named_by("Otis").has(:whale)
   expect hoped_for("You", screen).contains("(Whale)") and screen.contains("Otis wins!")
@@ -409,13 +409,13 @@ test "a hope that your watcher names and then drops is a secret" {
   screen = player.press("111")
   expect named.has(:baker) and named.has(:lighthouse)
   expect player.named_by("Otis") == [] and player.named_by("Mina") == [:whale]
-  expect player.score("You") == (2, 3) and player.score("Mina") == (2, 2)
+  expect player.score("You") == (3, 3) and player.score("Mina") == (3, 0)
   expect screen.contains("You win, by keeping more secrets!")
 }
 
 test "your watcher can name a hope that's out" {
   var player = Player.at_game(55, 1)
-  screen = player.play_game()
+  screen = player.play_game("112")
   expect player.named_by("Alfie") == [:tailor] and hoped_for("You", screen).contains("✗ Tailor")
   expect player.score("You") == (1, 2) and player.score("Poppy") == (1, 3)
   expect screen.contains("Poppy wins, by keeping more secrets!")
@@ -442,7 +442,7 @@ test "in the second game, the other child's guesses count against you" {
 }
 
 test "in the third game, your first watcher is back" {
-  var player = Player.at_game(63, 3)
+  var player = Player.at_game(63, 3, "411")
   screen = player.play_game()
   expect player.named_by("Otis") == [:caravan] and player.named_by("Poppy") == []
   expect player.score("You") == (1, 3) and player.score("Poppy") == (1, 3)
@@ -452,22 +452,23 @@ test "in the third game, your first watcher is back" {
   }
 }
 
-test "the same watcher is shown while you choose, during play and at the end" {
-  (seed, number, watcher) = each(
-    (21, 1, "Mina"),
-    (21, 2, "Otis"),
-    (24, 1, "Otis"),
-    (55, 1, "Alfie"),
-    (36, 2, "Otis"),
-    (54, 2, "Mina"),
-    (63, 1, "Poppy"),
-    (63, 3, "Poppy"),
+test "who watches whom is the same while you choose, during play, as you bet and at the end" {
+  (seed, number, watcher, watched) = each(
+    (21, 1, "Mina", "Otis"),
+    (21, 2, "Otis", "Mina"),
+    (24, 1, "Otis", "Mina"),
+    (55, 1, "Alfie", "Poppy"),
+    (36, 2, "Otis", "Poppy"),
+    (54, 2, "Mina", "Alfie"),
+    (63, 1, "Poppy", "Otis"),
+    (63, 3, "Poppy", "Otis"),
   )
 
   var player = Player.at_game(u64(seed), number)
   for _ in 0..3 {
     expect player.press("")
       .contains("◉ Your watcher is {watcher}, whose final guesses count in a tie.")
+    expect player.press("").contains("You're watching {watched}")
     _ = player.press("1")
   }
 
@@ -475,6 +476,8 @@ test "the same watcher is shown while you choose, during play and at the end" {
     screen = player.press("")
     marked = screen.lines().filter(line => line.contains("◉") or line.contains("watcher"))
     expect marked is [row] and row.starts_with("  ◉ {watcher} (watcher) bets  ")
+    expect screen.contains("You're watching {watched}")
+    if player.round().stage is :betting(_) { expect screen.contains("did {watched} secretly hope") }
     _ = player.press(match player.round().stage {
       :choosing(_) => if player.round().proposal() is none { right } else { "\r" }
       :betting(_) => "1"
@@ -482,10 +485,8 @@ test "the same watcher is shown while you choose, during play and at the end" {
     })
   }
 
-  names = player.round().sight().names()
-  expect player.press("").contains(
-    "{watcher} watched you. {names[2]} watched {names[1]}. {names[1]} watched {names[2]}."
-  )
+  expect player.press("")
+    .contains("{watcher} watched you. You watched {watched}. {watched} watched {watcher}.")
 }
 
 test "after the last count you bet, on the cards and with the keys that chose your hopes" {
@@ -525,4 +526,62 @@ test "while you're betting, q asks first" {
   expect player.press("q1").contains("Go home") and not player.session.has_quit()
   expect player.press("n") == screen
   expect not player.press("qy").contains("hoped for") and player.session.has_quit()
+}
+
+test "three right bets leave the child no secrets, and earn you an extra star" {
+  var player = Player.new(21)
+  screen = player.play_game("41{backspace}43")
+  expect hoped_for("Otis", screen) == "✗ Wizard ✗ Igloo ★ Goose 0 wins"
+  expect ["You", "Mina", "Otis"].map(name => player.score(name).0) == [2, 1, 1]
+  expect screen.contains("You win!")
+}
+
+test "two right bets earn no extra star" {
+  var player = Player.new(21)
+  screen = player.play_game("441")
+  expect hoped_for("Otis", screen) == "✗ Wizard ✗ Igloo ★ (Goose) 0 wins"
+  expect player.score("You") == (1, 3) and screen.contains("You and Mina share the win!")
+}
+
+test "your watcher's guesses about the child that you watch don't count" {
+  var player = Player.new(21)
+  screen = player.play_game("111")
+  whispered = player.round().guesses.filter(guess => guess.about == 2).map(guess => guess.card)
+  expect whispered.has(:wizard) and whispered.has(:goose)
+  expect hoped_for("Otis", screen) == "✗ (Wizard) ✗ (Igloo) ★ (Goose) 1 win"
+  expect screen.contains("You all share the win!")
+}
+
+test "your watcher earns an extra star for naming all three of your hopes" {
+  var player = Player.new(21)
+  _ = player.play_counts(hopes: "455")
+  screen = player.press("443")
+  expect player.named_by("Mina") == [:wizard, :caravan, :cat]
+  expect player.score("You").0 == 1 and player.score("Mina").0 == 2
+  expect screen.contains("Mina wins!")
+}
+
+test "the child that you watch earns an extra star for naming all three of your watcher's hopes" {
+  var player = Player.new(24)
+  screen = player.play_game("112")
+  expect player.round().outcome()?.your_bets
+    == Future { job: :baker, home: :lighthouse, pet: :dragon }
+  expect hoped_for("Mina", screen).contains("(Whale)")
+  expect player.score("You") == (2, 3) and player.score("Mina") == (3, 1)
+  expect screen.contains("Mina wins!")
+}
+
+test "the tally goes by each game's own bets" {
+  var player = Player.at_game(21, 2, "443")
+  var screen = player.play_game("111")
+  expect player.score("Mina").1 == 2 and hoped_for("Mina", screen).contains(" Baker ")
+  expect screen.contains("Otis wins!")
+
+  _ = player.press("n")
+  screen = player.play_game("351")
+  expect player.score("You").0 == 2 and player.score("Otis") == (2, 0)
+  expect screen.contains("You win, by keeping more secrets!")
+  for (name, tally) in [("You", " 2 wins"), ("Mina", " 0 wins"), ("Otis", " 1 win")] {
+    expect hoped_for(name, screen).ends_with(tally)
+  }
 }

@@ -21,9 +21,13 @@ pub fn Wish.new(take ground: Playground) -> Wish {
 pub fn Wish.choose(edit self, step: Step) -> Future? { @hopes.apply(step) }
 
 pub fn Wish.draw(self, edit page: Frame, playmates: Playmates) {
-  // You're always told who's watching you, and it's the child in the watcher's seat.
-  claim draw_watcher called
-  claim before draw_watcher(_, child) { child == playmates[@ground.your_watcher - 1] }
+  // You're always told that the child in the watcher's seat watches you, and you watch the other.
+  claim draw_watchers called
+  claim before draw_watchers(_, watcher, watched) {
+    every at, child in playmates {
+      child == if at + 1 == @ground.your_watcher { watcher } else { watched }
+    }
+  }
 
   ring.draw(edit page, @ground, [], Marks { hopes: @hopes.picked, finger: @hopes.card_at_cursor() })
   paint.centered(edit page, 5, [
@@ -36,14 +40,18 @@ pub fn Wish.draw(self, edit page: Frame, playmates: Playmates) {
   ])
   for at, child in playmates {
     lead = if at == 0 { "You're playing with " } else { "and with " }
-    paint.centered(edit page, 20 + at, [
+    paint.centered(edit page, 19 + at, [
       run(lead),
       run(child.title, paint.strong),
       run(", who {child.nature}"),
     ])
   }
 
-  draw_watcher(edit page, playmates[@ground.your_watcher - 1])
+  draw_watchers(
+    edit page,
+    playmates[@ground.your_watcher - 1],
+    playmates[@ground.child_you_watch() - 1],
+  )
   paint.key_help(edit page, [
     ("1-5", "choose"),
     ("↑↓", "move"),
@@ -54,9 +62,13 @@ pub fn Wish.draw(self, edit page: Frame, playmates: Playmates) {
   ])
 }
 
-fn draw_watcher(edit page: Frame, watcher: Child) {
-  paint.centered(edit page, 22, [
+fn draw_watchers(edit page: Frame, watcher: Child, watched: Child) {
+  paint.centered(edit page, 21, [
     run("◉ Your watcher is {watcher.title}", paint.strong),
     run(", whose final guesses count in a tie."),
+  ])
+  paint.centered(edit page, 22, [
+    run("You're watching {watched.title}", paint.strong),
+    run(", whose hopes you'll bet on at the end."),
   ])
 }
