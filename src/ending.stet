@@ -1,4 +1,4 @@
-// Draws the end of a game: the fortune, everyone's hopes and who won.
+// Draws the end of a game: the fortune, everyone's hopes, your bets and who won.
 import extra/tui { Frame, Run }
 import ./cards { Card }
 import ./game { Outcome, you }
@@ -13,18 +13,21 @@ pub fn draw(edit page: Frame, names: [Text], outcome: Outcome, outcomes: [Outcom
   page.put_frame((paint.page_width - slip.width) / 2, 1, slip.draw(outcome.fortune))
   paint.centered(edit page, verdict_row, [run(verdict(outcome, names), paint.hope)])
   for seat in seats {
-    row = verdict_row + 2 + seat
+    row = verdict_row + 1 + seat
     page.put_row(2, row, [run(names[seat], paint.strong), run(" hoped for")])
     for at, hope in outcome.hopes[seat].cards() {
       page.put_row(19 + 17 * at, row, fate(outcome, seat, hope))
     }
 
+    if outcome.has_extra_star(seat) { page.put(66, row, "+★", paint.hope) }
     wins = outcomes.count(played => played.winners().has(seat))
     page.put(70, row, wins.with_noun("win", "wins"), paint.plain)
   }
 
-  paint.centered(edit page, verdict_row + 5, [run(who_watched_whom(outcome, names))])
-  paint.centered(edit page, verdict_row + 6, [
+  paint.centered(edit page, verdict_row + 4, [run(who_watched_whom(outcome, names))])
+  paint.centered(edit page, verdict_row + 5, [run(your_bets(outcome, names))])
+  paint.centered(edit page, verdict_row + 6, [run(extra_stars(outcome, names), paint.hope)])
+  paint.centered(edit page, verdict_row + 7, [
     run("★ came true    ✗ knocked out    (in brackets) kept secret", paint.faint),
   ])
   paint.key_help(edit page, [
@@ -47,6 +50,30 @@ fn who_watched_whom(outcome: Outcome, names: [Text]) -> Text {
   })
 
   sentences.join(" ")
+}
+
+fn your_bets(outcome: Outcome, names: [Text]) -> Text {
+  child = outcome.watched_by(you)
+  bets = outcome.your_bets.cards().map(bet => {
+    if outcome.hopes[child].has(bet) { "{bet.title} is right" } else { "{bet.title} is wrong" }
+  })
+
+  "Your bets on {names[child]}: {bets.join(", ")}."
+}
+
+fn extra_stars(outcome: Outcome, names: [Text]) -> Text {
+  match seats.filter(seat => outcome.has_extra_star(seat)) {
+    [] => ""
+    [earner] => {
+      earns = if earner == you { "You earn" } else { "{names[earner]} earns" }
+      watched = outcome.watched_by(earner)
+      whose = if watched == you { "your" } else { "{names[watched]}'s" }
+      "{earns} an extra star for naming all three of {whose} hopes."
+    }
+    [first, second] =>
+      "{names[first]} and {names[second]} each earn an extra star for naming all three hopes."
+    else => "You all earn an extra star for naming all three hopes."
+  }
 }
 
 fn verdict(outcome: Outcome, names: [Text]) -> Text {

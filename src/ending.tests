@@ -56,9 +56,49 @@ test "each player's row has their own hopes, and their wins so far" {
 
   rows = page.text().lines().map(line => line.words().list().join(" "))
   expect rows[verdict_row] == "Mina wins!"
-  expect rows[verdict_row + 2..verdict_row + 5] == [
+  expect rows[verdict_row + 1..verdict_row + 4] == [
     "You hoped for ✗ (Baker) ✗ (Old Boot) ✗ (Owl) 0 wins",
     "Mina hoped for ★ (Spy) ★ (Igloo) ★ (Cat) 2 wins",
     "Otis hoped for ✗ (Wizard) ★ (Igloo) ✗ Frog 1 win",
   ]
+}
+
+const longest = Future { job: :astronaut, home: :lighthouse, pet: :dragon }
+
+// Returns the rows below the verdict, when everyone hopes for `longest` and these children say so.
+fn rows_after(your_bets: Future, right_children: [Seat]) -> List<Text> {
+  var guesses = List<Guess>()
+  for guesser in right_children {
+    guesses += longest.cards().map(card => Guess { guesser, about: guesser - 1, card, percent: 50 })
+  }
+
+  outcome = Outcome { fortune: lucky, hopes: [longest; 3], your_watcher: 1, your_bets, guesses }
+  var page = paint.new_page()
+  draw(edit page, ["You", "Alfie", "Poppy"], outcome, [outcome])
+  page.text().lines()[verdict_row + 1..].map(line => "{line.trim()}")
+}
+
+test "the ending says which of your bets were right" {
+  expect rows_after(longest, [])[4]
+    == "Your bets on Poppy: Astronaut is right, Lighthouse is right, Dragon is right."
+  expect rows_after(Future { ..lucky, home: :lighthouse }, [])[4]
+    == "Your bets on Poppy: Spy is wrong, Lighthouse is right, Cat is wrong."
+}
+
+test "the ending says who earned an extra star, and why" {
+  cases: List<(List<Seat>, Text)> = [
+    ([], ""),
+    ([0], "You earn an extra star for naming all three of Poppy's hopes."),
+    ([1], "Alfie earns an extra star for naming all three of your hopes."),
+    ([2], "Poppy earns an extra star for naming all three of Alfie's hopes."),
+    ([0, 1], "You and Alfie each earn an extra star for naming all three hopes."),
+    ([1, 2], "Alfie and Poppy each earn an extra star for naming all three hopes."),
+    ([0, 1, 2], "You all earn an extra star for naming all three hopes."),
+  ]
+
+  for (earners, sentence) in cases {
+    bets = if earners.has(you) { longest } else { lucky }
+    rows = rows_after(bets, earners.filter(seat => seat != you))
+    expect rows[5] == sentence and seats.filter(seat => rows[seat].contains("+★")) == earners
+  }
 }
