@@ -13,6 +13,8 @@ pub type App {
   pub scene: Scene,
   pub shows_rules: Bool = true,
   pub is_leaving: Bool = false,
+  // The number of the count that you're looking back at.
+  pub readonly recalled_count: Size? = none,
   pub readonly playmates: Playmates,
   earlier: List<Outcome> = [],
   rng: Rng,
@@ -71,6 +73,17 @@ pub fn wishing_tells_nothing(
 pub fn App.is_mid_game(self) -> Bool {
   @scene is :playing(current) and current.stage is not :over(_)
 }
+
+pub fn App.counts_finished(self) -> Size {
+  if @scene is :playing(current) { current.game.ground.turns.size } else { 0 }
+}
+
+// Shows the count with this number, if it has finished.
+pub fn App.look_back(edit self, number: Int) {
+  if 1 <= number <= @counts_finished() { @recalled_count = number }
+}
+
+pub fn App.stop_looking_back(edit self) { @recalled_count = none }
 
 // Returns how each game has ended, including this one if your bets are locked.
 pub fn App.outcomes(self) -> List<Outcome> {

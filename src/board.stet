@@ -53,7 +53,9 @@ pub fn draw(edit page: Frame, seen: Sight, hopes: Future) {
 
   draw_your_hopes(edit page, seen, hopes)
   draw_whom_you_watch(edit page, seen.names()[seen.ground.child_you_watch()])
-  paint.key_help(edit page, stage_keys(seen.stage) + [("?", "rules"), ("q", "quit")])
+  var keys = stage_keys(seen.stage)
+  if not seen.ground.turns.is_empty() { keys.push(("l", "look back")) }
+  paint.key_help(edit page, keys + [("?", "rules"), ("q", "quit")])
 }
 
 fn stage_keys(stage: Stage) -> List<(Str, Str)> {
@@ -164,7 +166,7 @@ fn draw_betting(edit page: Frame, seen: Sight, hopes: Future, bets: Picker) {
   )
 }
 
-fn deed(name: Str, move: Move) -> List<Run> {
+pub fn deed(name: Str, move: Move) -> List<Run> {
   change = match move {
     :add(spare) => "added “{spare.words()}”"
     :remove(line) => "removed “{line.words()}”"

@@ -32,6 +32,7 @@ pub fn draw(edit page: Frame, names: [Text], outcome: Outcome, outcomes: [Outcom
   ])
   paint.key_help(edit page, [
     ("n", "new game"),
+    ("l", "look back"),
     ("?", "rules"),
     ("q", "quit, and keep your fortune"),
   ])

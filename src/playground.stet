@@ -70,6 +70,9 @@ pub data Turn { seat: Seat, before: Position, move: Move }
 
 pub fn Turn.knocked_out(self) -> Card { @before.landing(@move) }
 
+// Returns the other cards that the player could have knocked out.
+pub fn Turn.spared(self) -> List<Card> { @before.reach().filter(card => card != @knocked_out()) }
+
 pub type Playground {
   pub readonly dealt: List<Card>,
   pub readonly position: Position,
@@ -79,6 +82,7 @@ pub type Playground {
 }
   // Each turn has cost the circle one card, so a game can't go on for ever.
   claim @turns.size + @position.circle.standing.size == @dealt.size
+  claim every at, turn in @turns { at + turn.before.circle.standing.size == @dealt.size }
   // The same child watches you for the whole game.
   claim every method { @your_watcher == old @your_watcher }
 
@@ -137,6 +141,14 @@ pub fn Playground.play(edit self, move: Move) {
   @turns.push(Turn { seat: @to_move, before: @position, move })
   @position = @position.after(move)
   @to_move = seat_after(@to_move)
+}
+
+// Returns the playground as it was when just this many counts had finished.
+pub fn Playground.after_count(self, number: Size) -> Playground {
+  require number <= @turns.size
+
+  next = @turns.get(number) else return self
+  Playground { ..self, position: next.before, to_move: next.seat, turns: @turns[..number] }
 }
 
 pub fn Playground.child_you_watch(self) -> ChildSeat { other_child(@your_watcher) }

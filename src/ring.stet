@@ -23,6 +23,9 @@ const corners = [
   (27, 0),
 ]
 
+pub const threat_mark = run("!", paint.danger)
+pub const spared_mark = run("◆", paint.strong)
+
 // `path` has the card under each beat so far. `threatened` is what the next player could reach.
 pub data Marks {
   hopes: List<Card> = [],
@@ -30,6 +33,7 @@ pub data Marks {
   path: List<Card> = [],
   in_reach: List<Card> = [],
   threatened: List<Card> = [],
+  spared: List<Card> = [],
 }
 
 // `names` is by seat.
@@ -64,7 +68,8 @@ fn draw_card(edit page: Frame, area: Area, card: Card, is_safe: Bool, marks: Mar
   paint.outline(edit page, area, border, style)
 
   page.put(area.left + 2, area.top, card.kind.name, style)
-  if marks.threatened.has(card) { page.put(area.left + 7, area.top, "!", paint.danger) }
+  if marks.threatened.has(card) { page.put_row(area.left + 7, area.top, [threat_mark]) }
+  if marks.spared.has(card) { page.put_row(area.left + 9, area.top, [spared_mark]) }
   if marks.hopes.has(card) { page.put(area.left + 8, area.top, " ♥ ", paint.hope) }
 
   inside = area.width - 2

@@ -7,6 +7,8 @@ import ./chatter
 import ./ending
 import ./paint { page_height, page_width }
 import ./picker { Step }
+import ./playground { seat_count }
+import ./recap
 import ./round { Round }
 import ./rules
 import ./wish { Wish }
@@ -54,6 +56,7 @@ fn draw(state: App) -> Frame {
   }
 
   claim if not state.shows_rules
+      and state.recalled_count is none
       and state.scene is :playing(current)
       and current.stage is not :over(_) {
     board.draw called and chatter.draw called
@@ -90,6 +93,8 @@ fn draw(state: App) -> Frame {
   page.put(0, 0, "Tinker, Tailor, Astronaut", paint.faint)
   match state.scene {
     :wishing(wished) => wished.draw(edit page, state.playmates)
+    :playing(current) if state.recalled_count is some(number) =>
+      recap.draw(edit page, current.sight(), number)
     :playing(current) if current.stage is :over(_) => {
       outcome = current.outcome() else panic("the game is over")
       ending.draw(edit page, current.sight().names(), outcome, state.outcomes())
@@ -113,6 +118,7 @@ pub proof fn screen_hides_childrens_hopes(state: App, other_state: App) {
     and one.sight() == other.sight()
     and one.game.your_hopes == other.game.your_hopes
   require state.shows_rules == other_state.shows_rules
+  require state.recalled_count == other_state.recalled_count
 
   claim if draw(state) returns page and draw(other_state) returns other_page {
     identical(page, other_page)
@@ -129,6 +135,9 @@ fn handle_events(edit state: App) {
     return
   }
 
+  if state.recalled_count is some(number) { return handle_recap(edit state, number) }
+  if ui.is_pressed(:char('l')) { return state.look_back(state.counts_finished()) }
+
   match edit state.scene {
     :wishing(wished) => if pressed_step() is some(step) and wished.choose(step) is some(hopes) {
       state.start_game(hopes)
@@ -141,6 +150,14 @@ fn handle_events(edit state: App) {
     }
     :playing(current) => handle_round(edit current)
   }
+}
+
+fn handle_recap(edit state: App, number: Size) {
+  if ui.is_pressed(:left) { state.look_back(number - 1) }
+  if ui.is_pressed(:right) { state.look_back(number + 1) }
+  if ui.is_pressed(:up) { state.look_back(number - seat_count) }
+  if ui.is_pressed(:down) { state.look_back(number + seat_count) }
+  if ui.is_pressed(:char('l')) or ui.is_pressed(:escape) { state.stop_looking_back() }
 }
 
 fn pressed_number() -> Int? {
