@@ -17,9 +17,13 @@ A counting-out card game for the terminal. Fifteen jobs, homes and pets lie in a
     ║           and take till June to do the trick.              ║
     ╚════════════════════════════════════════════════════════════╝
 
-Whoever has the most hopes come true wins. A tie goes to whoever has the most secrets, and players who are level on both share the win. A secret is a hope that its owner's **watcher** doesn't name in their guesses after the last count, so it pays to bluff.
+Each hope that comes true earns a star, and the most stars win. A tie goes to whoever has the most secrets, and players who are level on both share the win. A secret is a hope that its owner's **watcher** doesn't name in their guesses after the last count, so it pays to bluff. A watcher who names all three earns **an extra star**, which counts like any other. Two out of three earns none.
 
-Each child's watcher is the other child, and they take turns at watching you. The one who plays just after you watches your first game, your third and so on, and the other watches the rest. You're told who it is as you choose your hopes, their row of guesses is marked ◉, and the ending says who watched whom. The other child still guesses at your hopes and goes after them, but can't cost you a secret.
+The children take turns at watching you. The one who plays just after you watches your first game, your third and so on, and the other watches the rest. You watch the other child, and that child watches your watcher. You're told who's who as you choose your hopes and as you play, your watcher's row of guesses is marked ◉, and the ending says who watched whom. Both children still guess at everyone's hopes and go after them, but only a watcher can cost anyone a secret.
+
+Your guesses are **your bets**. After the last count, and before the fortune is told, you bet on the job, home and pet of the child that you watch, from all five of each kind, out or not. Choosing the pet locks all three. The ending shows which were right, and who earned an extra star.
+
+To work them out, press l and **look back** at this game's counts while the game waits. Each shows who chose it, what they changed, the rhyme, the card that went out and the circle that it left. A ◆ marks each card that the player spared, and a ! each that they left in reach of the next player. A tip: children tend to keep their hopes out of the next player's reach.
 
 ## Playing
 It needs a terminal of at least 80 columns and 24 rows.
@@ -30,14 +34,17 @@ It needs a terminal of at least 80 columns and 24 rows.
 
 | Key | What it does |
 |-|-|
+| 1 to 5, or arrows and Enter | Chooses a hope or a bet |
+| Backspace | Takes back the last hope or bet, until the pet is chosen |
 | 1 to 6 | Picks a spare phrase to add, a line to remove, or one of each to swap |
 | ← → | Finds a move that lands on the next card in reach |
 | ↓ | Finds another move that lands on the same card |
 | Enter | Runs the count |
 | Space | Hurries a count along |
+| l | Looks back, in play, while betting or at the ending. Then ← → step through the counts, ↑ ↓ through the same player's, and l or Esc returns |
 | n | Starts a new game, after a fortune |
-| ? | Shows the rules |
-| q | Quits, and prints the fortune of each game that you finished |
+| ? | Shows the rules, whose two pages ← → turn |
+| q | Quits, and prints the fortune of each game that reached its last count |
 
 ## What's proved
 The numbers are those of the rules in NOTES.md. Apart from the two in rule 3 that say so, the proofs are about calls that return, and don't show that the program never panics.

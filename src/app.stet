@@ -5,13 +5,14 @@ import ./children { Child, Playmates }
 import ./game { Game, Outcome, you }
 import ./playground { ChildSeat, seat_after }
 import ./round { Round }
+import ./rules { Topic }
 import ./wish { Wish }
 
 pub type Scene = wishing(Wish) | playing(Round)
 
 pub type App {
   pub scene: Scene,
-  pub shows_rules: Bool = true,
+  pub open_rules: Topic? = :playing,
   pub is_leaving: Bool = false,
   // The number of the count that you're looking back at.
   pub readonly recalled_count: Size? = none,

@@ -1,8 +1,10 @@
-// Draws the page that says how to play.
+// Draws the two pages that say how to play.
 import extra/tui { Frame }
 import ./paint { run }
 
-const sections: List<(Text, Text)> = [
+pub type Topic = playing | watching
+
+const playing_sections: List<(Text, Text)> = [
   (
     "Hope",
     "Secretly choose a job, a home and a pet from the circle. Two children do the same, and may happen to want what you do.",
@@ -21,11 +23,27 @@ const sections: List<(Text, Text)> = [
   ),
   (
     "Win",
-    "The last three cards are your fortune. Each hope that comes true earns a ★, and the most stars win. A tie goes to whoever has the most hopes that their watcher's final guesses miss. The children watch each other, and take turns at watching you, a game each. Only your watcher, marked ◉, counts against you.",
+    "The last three cards are your fortune. Each hope that comes true earns a ★, and the most stars win. A tie goes to whoever has the most hopes that their watcher's final guesses miss. You're a watcher too, and can earn an extra ★ by catching a child out. The next page says how.",
   ),
 ]
 
-pub fn draw(edit page: Frame) {
+const watching_sections: List<(Text, Text)> = [
+  (
+    "Watch",
+    "The children take turns at watching you, a game each. Only your watcher, marked ◉, counts against you. You watch the other child, and that child watches your watcher.",
+  ),
+  (
+    "Bet",
+    "After the last count, bet on that child's job, home and pet, out or not. The pet locks all three, and those bets alone decide the child's secrets. Any watcher whose final guesses name all three hopes earns an extra ★. Two earn nothing.",
+  ),
+  (
+    "Look",
+    "Press l to look back at this game's counts. A ◆ marks each card that the player spared, and a ! each that they left in reach of the next player. ← and → step through the counts, ↑ and ↓ through that player's, and l or Esc takes you back.",
+  ),
+  ("Tip", "Children tend to keep their hopes out of the next player's reach."),
+]
+
+pub fn draw(edit page: Frame, topic: Topic) {
   title = [
     paint.card_name(:tinker),
     run(", "),
@@ -35,6 +53,7 @@ pub fn draw(edit page: Frame) {
   ]
 
   paint.centered(edit page, 0, title)
+  sections = if topic is :playing { playing_sections } else { watching_sections }
   var row = 2
   for (heading, body) in sections {
     page.put(5, row, heading, paint.hope)
@@ -46,5 +65,6 @@ pub fn draw(edit page: Frame) {
     row += 1
   }
 
-  paint.key_help(edit page, [("Enter", "play"), ("q", "quit")])
+  turn = if topic is :playing { ("→", "next page") } else { ("←", "first page") }
+  paint.key_help(edit page, [turn, ("Enter", "play"), ("q", "quit")])
 }

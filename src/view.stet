@@ -55,7 +55,7 @@ fn draw(state: App) -> Frame {
     state.scene is :playing(current) and seen == current.sight() and guesses == current.guesses
   }
 
-  claim if not state.shows_rules
+  claim if state.open_rules is none
       and state.recalled_count is none
       and state.scene is :playing(current)
       and current.stage is not :over(_) {
@@ -70,7 +70,7 @@ fn draw(state: App) -> Frame {
   }
 
   // You wish with this game's watcher in view, and the children that you'll play.
-  claim if not state.shows_rules and state.scene is :wishing(_) { Wish.draw called }
+  claim if state.open_rules is none and state.scene is :wishing(_) { Wish.draw called }
   claim before Wish.draw(shown, _, playmates) {
     state.scene is :wishing(wished)
       and shown.ground == wished.ground
@@ -85,8 +85,8 @@ fn draw(state: App) -> Frame {
   }
 
   var page = paint.new_page()
-  if state.shows_rules {
-    rules.draw(edit page)
+  if state.open_rules is some(topic) {
+    rules.draw(edit page, topic)
     return page
   }
 
@@ -117,7 +117,7 @@ pub proof fn screen_hides_childrens_hopes(state: App, other_state: App) {
     and one.stage is not :over(_)
     and one.sight() == other.sight()
     and one.game.your_hopes == other.game.your_hopes
-  require state.shows_rules == other_state.shows_rules
+  require state.open_rules == other_state.open_rules
   require state.recalled_count == other_state.recalled_count
 
   claim if draw(state) returns page and draw(other_state) returns other_page {
@@ -126,10 +126,15 @@ pub proof fn screen_hides_childrens_hopes(state: App, other_state: App) {
 }
 
 fn handle_events(edit state: App) {
-  if ui.is_pressed(:char('?')) { state.shows_rules = not state.shows_rules }
-  if state.shows_rules {
+  if ui.is_pressed(:char('?')) {
+    state.open_rules = if state.open_rules is none { :playing } else { none }
+  }
+
+  if state.open_rules is not none {
+    if ui.is_pressed(:left) { state.open_rules = :playing }
+    if ui.is_pressed(:right) { state.open_rules = :watching }
     if ui.is_pressed(:enter) or ui.is_pressed(:char(' ')) or ui.is_pressed(:escape) {
-      state.shows_rules = false
+      state.open_rules = none
     }
 
     return

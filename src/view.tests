@@ -104,13 +104,29 @@ test "the rules say that only the final guesses break a tie" {
   expect player.press("?").contains("final guesses")
 }
 
-test "the rules explain watchers, and end above the row of keys" {
+test "the rules explain watchers on a second page, and both end above the row of keys" {
   var player = Player.new()
-  screen = player.press("?")
-  lines = screen.lines()
-  expect screen.contains(each("their watcher's final", "watch each other", "turns at watching you"))
-  expect lines[21].contains("counts against you.") and lines[22].is_blank()
-  expect lines[23].trim() == "Enter play  q quit"
+  first = player.press("?")
+  expect first.contains("their watcher's final")
+  expect first.lines()[21].contains("says how.") and first.lines()[22].is_blank()
+  expect first.lines()[23].trim() == "→ next page  Enter play  q quit"
+
+  second = player.press(right)
+  expect second.words()
+    .list()
+    .join(" ")
+    .contains(
+      each(
+        "turns at watching you",
+        "counts against you.",
+        "that child watches your watcher",
+        "earns an extra ★",
+        "Press l",
+        "keep their hopes out of the next player's reach.",
+      )
+    )
+  expect second.lines()[22].is_blank() and player.press(left) == first
+  expect player.press("{right}\r").contains("Which job") and player.press("?") == first
 }
 
 test "in the middle of a game, q asks first, and the game waits" {
@@ -216,7 +232,7 @@ fn screens_of_turn(played: Game) -> List<Frame> {
 
 fn screen_of(current: Round) -> Frame {
   var state = App.new(1)
-  state.shows_rules = false
+  state.open_rules = none
   state.scene = :playing(current)
   draw(state)
 }
