@@ -15,6 +15,14 @@ import ./slate
 pub fn draw(edit page: Frame, seen: Sight, hopes: Future) {
   spec position = seen.ground.position
 
+  // You're always told that you watch the child who isn't watching you.
+  claim draw_whom_you_watch called
+  claim before draw_whom_you_watch(_, name) {
+    every at, child in seen.playmates {
+      if at + 1 != seen.ground.your_watcher { name == child.title }
+    }
+  }
+
   // A preview names the card that the proposed move would knock out, and no other.
   claim ring.draw called and draw_news called
   claim before draw_news(_, headline, _) {

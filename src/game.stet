@@ -119,6 +119,7 @@ pub fn Game.outcome(self, your_bets: Future) -> Outcome? {
         outcome.fortune.has(card) == @ground.position.circle.standing.has(card)
       })
       and outcome.your_watcher == @ground.your_watcher
+      and outcome.watched_by(you) == @ground.child_you_watch()
       and outcome.your_bets == your_bets
       and outcome.guesses == gossip.guesses(@ground, @playmates)
   }

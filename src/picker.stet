@@ -23,6 +23,19 @@ pub fn Picker.card_at_cursor(self) -> Card { @options()[@cursor] }
 
 // Returns all three cards if this step completes them.
 pub fn Picker.apply(edit self, step: Step) -> Future? {
+  // Only choosing a pet does, and it joins the job and the home that you'd picked.
+  spec chosen = match step {
+    :pick(number) => (old self).options().get(number - 1)
+    :pick_at_cursor => (old self).options().get(old @cursor)
+    :move_cursor(_) | :go_back => none
+  }
+
+  claim if chosen is some(card) and card.kind is :pet {
+    result is some(future) and future.cards() == old @picked + [card]
+  } else {
+    result is none
+  }
+
   match step {
     :pick(number) => return @pick(number)
     :pick_at_cursor => return @pick(@cursor + 1)

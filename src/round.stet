@@ -49,6 +49,12 @@ pub type Round {
       (old self).proposal() == move
     }
   }
+  // The only way to the ending is through your bets, with the job and the home that you'd picked.
+  claim every method {
+    if old @stage is not :over(_) and @stage is :over(locked) {
+      old @stage is :betting(bets) and bets.picked == [locked.job, locked.home]
+    }
+  }
   // Once your bets are locked, no key or timer changes them.
   claim every method {
     if old @stage is :over(_) { @stage == old @stage }
@@ -130,6 +136,11 @@ pub fn Round.confirm(edit self) {
 }
 
 pub fn Round.bet(edit self, step: Step) {
+  // The bets that are locked are the cards that you chose.
+  claim if old @stage is :betting(_) {
+    if @stage is :over(locked) { Picker.apply returned locked } else { Picker.apply returned none }
+  }
+
   :betting(bets) = edit @stage else return
   if bets.apply(step) is some(locked) { @stage = :over(locked) }
 }
