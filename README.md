@@ -60,6 +60,7 @@ The numbers are those of the rules in NOTES.md. Apart from the two in rule 3 tha
 9. **One watcher each.** Every player watches exactly one other, and is watched by exactly one. You watch the child who isn't watching you. Whatever anyone else had guessed, that player would have the same secrets. Yours is the child just after you in each odd-numbered game, and the other child in the rest. A finished game keeps its own watcher, and so its winners, when you deal again.
 10. **The watcher that you're shown.** The screen where you choose your hopes always names your watcher and the child that you watch, and the board always names that child too. The game starts with those two, and nothing in play changes them. You're scored by the last guesses from your watcher's seat, and the other child by your bets. The proof stops at the names that are handed over to be drawn. That a seat's guesses are made by the child who sits there is only tested.
 11. **Your bets.** You bet after the last count, from the cards that were dealt. A game has no outcome until you choose the pet, which locks it with the job and the home that you'd picked. No key or timer changes them after that, and they're the ones scored.
+12. **Looking back.** A count is shown with its own player and move, and with the rhyme and the circle just as it left them, however many counts have followed. The cards marked as spared are exactly the others that a move could have knocked out, and those left in reach are exactly the ones that the next move could. The proof stops at what's handed over to be drawn, and the count's number and the sentence naming the card that went out are only tested. No key or timer changes this game, an earlier one or a later deal as you start looking back, while you do, or as you stop.
 
 ## What's only tested
 - That the children and the screens never panic, over whole games of keys and timers at random.

@@ -75,6 +75,14 @@ pub fn App.is_mid_game(self) -> Bool {
   @scene is :playing(current) and current.stage is not :over(_)
 }
 
+// Returns whether the two agree on this game, on those before it and on the deals to come.
+pub spec fn App.has_same_games(self, other: App) -> Bool {
+  identical(@scene, other.scene)
+    and @playmates == other.playmates
+    and @earlier == other.earlier
+    and @rng == other.rng
+}
+
 pub fn App.counts_finished(self) -> Size {
   if @scene is :playing(current) { current.game.ground.turns.size } else { 0 }
 }

@@ -71,7 +71,21 @@ pub data Turn { seat: Seat, before: Position, move: Move }
 pub fn Turn.knocked_out(self) -> Card { @before.landing(@move) }
 
 // Returns the other cards that the player could have knocked out.
-pub fn Turn.spared(self) -> List<Card> { @before.reach().filter(card => card != @knocked_out()) }
+pub fn Turn.spared(self) -> List<Card> {
+  claim not result.has(@knocked_out())
+  claim every other: Move {
+    if @before.allows(other) and @before.landing(other) != @knocked_out() {
+      result.has(@before.landing(other))
+    }
+  }
+
+  claim every card in result {
+    any other in @before.rhyme.moves() { @before.landing(other) == card }
+  }
+
+  out = @knocked_out()
+  @before.reach().filter(card => card != out)
+}
 
 pub type Playground {
   pub readonly dealt: List<Card>,
@@ -138,6 +152,9 @@ pub fn Playground.play(edit self, move: Move) {
   claim @position.rhyme == (old @position).rhyme.after(move)
   claim @turns == old @turns + [Turn { seat: old @to_move, before: old @position, move }]
 
+  // History isn't rewritten: looking back at any earlier count finds what it did before.
+  claim every number in 0..@turns.size { @after_count(number) == (old self).after_count(number) }
+
   @turns.push(Turn { seat: @to_move, before: @position, move })
   @position = @position.after(move)
   @to_move = seat_after(@to_move)
@@ -146,6 +163,9 @@ pub fn Playground.play(edit self, move: Move) {
 // Returns the playground as it was when just this many counts had finished.
 pub fn Playground.after_count(self, number: Size) -> Playground {
   require number <= @turns.size
+
+  // With the claim on `play`, this makes each count look just as it did when it was the latest.
+  claim if number == @turns.size { result == self }
 
   next = @turns.get(number) else return self
   Playground { ..self, position: next.before, to_move: next.seat, turns: @turns[..number] }

@@ -8,6 +8,22 @@ import ./slate
 
 // `number` is 1 for the game's first count.
 pub fn draw(edit page: Frame, seen: Sight, number: Size) {
+  // You see the circle that this count left, with what was spared and what was left in reach.
+  spec then = seen.ground.after_count(number)
+  claim ring.draw called and slate.draw_chant called and board.deed called
+  claim before ring.draw(_, shown, _, shown_marks) {
+    shown == then
+      and shown_marks.threatened == then.position.reach()
+      and then.turns.last() is some(latest)
+      and shown_marks.spared == latest.spared()
+  }
+
+  // You see who chose it, their move, and the rhyme that it made.
+  claim before slate.draw_chant(_, chanted, _) { chanted == then.position.rhyme }
+  claim before board.deed(name, move) {
+    then.turns.last() is some(latest) and name == seen.names()[latest.seat] and move == latest.move
+  }
+
   turn = seen.ground.turns[number - 1]
   ground = seen.ground.after_count(number)
   marks = Marks { spared: turn.spared(), threatened: ground.position.reach() }

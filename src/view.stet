@@ -77,6 +77,17 @@ fn draw(state: App) -> Frame {
       and playmates == state.playmates
   }
 
+  // Looking back shows the count that you stepped to, from this game.
+  claim if state.open_rules is none
+      and state.recalled_count is not none
+      and state.scene is :playing(_) {
+    recap.draw called
+  }
+
+  claim before recap.draw(_, seen, number) {
+    state.scene is :playing(current) and seen == current.sight() and state.recalled_count == number
+  }
+
   // The ending shows this game's outcome, under its players' names.
   claim before ending.draw(_, names, outcome, _) {
     state.scene is :playing(current)
@@ -126,6 +137,11 @@ pub proof fn screen_hides_childrens_hopes(state: App, other_state: App) {
 }
 
 fn handle_events(edit state: App) {
+  // No key or timer changes the game as you start looking back, while you do, or as you stop.
+  claim if old state.recalled_count is not none or state.recalled_count is not none {
+    state.has_same_games(old state)
+  }
+
   if ui.is_pressed(:char('?')) {
     state.open_rules = if state.open_rules is none { :playing } else { none }
   }
