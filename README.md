@@ -51,13 +51,13 @@ The numbers are those of the rules in NOTES.md. Apart from the two in rule 3 tha
 
 1. **The count.** A phrase has as many beats as syllables. A rhyme has the sum of its lines' beats, and runs anticlockwise when an odd number of them reverse. Each beat falls on the next card that can be counted, starting from the gap, and a turn knocks out the card under the last beat and no other. The next count starts from the new gap, with the cards in their old order.
 2. **Skipping.** No beat falls on a card that's out, or on the last card of its kind.
-3. **The end.** A deal has five different cards of each kind. Every turn costs one card, the counting is over exactly when one of each kind is left, and the fortune is those three. Neither counting out an allowed move nor picking out those three can panic. From the last count on, that fortune is among those handed over to be printed, whether or not you've bet. Dealing again keeps the outcome of every finished game, and passes the first turn on.
+3. **The end.** A deal has five different cards of each kind. Every turn costs one card, the counting is over exactly when one of each kind is left, and the fortune is those three. Neither counting out an allowed move nor picking out those three can panic. From the last count on, that fortune is on the list to be printed, whether or not you've bet. Printing the list is only tested. Dealing again keeps the outcome of every finished game, and passes the first turn on.
 4. **Moves.** A move changes only the phrases that it names, and always changes the rhyme's length or direction. A game has six phrases, none is lost, the rhyme is never empty, and there's always a move to make. Any spare can be added or swapped for any line, and any line but an only one can be removed. Only such a move is chanted, and the turn passes round in order.
 5. **The children can't peek.** With the same deal and the same counts, they have the same hopes and guesses, and chant and play the same moves, whatever you hope for, and however you picked it. What a child believes about a player depends only on the deal and that player's counts. Their whispers, taunts and rows of guesses are made from those guesses and from what everyone can see, by code that's handed neither your hopes nor the page that shows them. The proof stops there: that your hopes change no other words on the screen, apart from your own reminders, is only tested.
 6. **The preview.** Every move that you can confirm has one. Its headline names one card, and the finger is put on the same one. Confirming chants the move that was previewed, nothing can change that move during the chant, and that card goes out. The proof stops at the words and marks that are handed over to be drawn.
 7. **The children's secrets.** Until your bets are locked, every cell of the game's page is the same after the same moves, whatever the children hope for. That includes each preview, beat and result, the betting, and each count that you look back at. Aiming offers the same moves too, and the pace is the same. A child's own moves do depend on their hopes, as they're meant to.
 8. **Who wins.** You're scored on the hopes that you started the game with, and each child on the hopes that they played for. A child only knocks out one of those if every move would. A player has a star for each hope that's in the fortune, and one more exactly when they name all three hopes of the player that they watch. A secret is a hope that the watcher's last guesses about that player don't name. The winners are exactly those whom nobody beats on stars and then secrets, and there's always at least one.
-9. **One watcher each.** Every player watches exactly one other, and is watched by exactly one. You watch the child who isn't watching you. Whatever anyone else had guessed, that player would have the same secrets. Yours is the child just after you in each odd-numbered game, and the other child in the rest. A finished game keeps its own watcher, and so its winners, when you deal again.
+9. **One watcher each.** Every player watches exactly one other, and is watched by exactly one. You watch the child who isn't watching you. Whatever anyone but a player's watcher had guessed, that player would have the same secrets. Your watcher is the child just after you in each odd-numbered game, and the other child in the rest. A finished game keeps its own watchers and bets, and so its winners, when you deal again.
 10. **The watcher that you're shown.** The screen where you choose your hopes always names your watcher and the child that you watch, and the board always names that child too. The game starts with those two, and nothing in play changes them. You're scored by the last guesses from your watcher's seat, and the other child by your bets. The proof stops at the names that are handed over to be drawn. That a seat's guesses are made by the child who sits there is only tested.
 11. **Your bets.** You bet after the last count, from the cards that were dealt. A game has no outcome until you choose the pet, which locks it with the job and the home that you'd picked. No key or timer changes them after that, and they're the ones scored.
 12. **Looking back.** A count is shown with its own player and move, and with the rhyme and the circle just as it left them, however many counts have followed. The cards marked as spared are exactly the others that a move could have knocked out, and those left in reach are exactly the ones that the next move could. The proof stops at what's handed over to be drawn, and the count's number and the sentence naming the card that went out are only tested. No key or timer changes this game, an earlier one or a later deal as you start looking back, while you do, or as you stop.
