@@ -1,7 +1,7 @@
 # Notes
 
 ## Open questions
-None.
+- Should looking back show a child's hopes before your bets are locked? The ticket "Show what each count was played for" asks for the hopes of each count's player, and makes no exception. But you can look back in play and as you bet, where that would break rule 7 and give away the answers to your bets. The ticket doesn't name that rule, and its cases only show a child's hopes at the ending, so rule 7 is kept.
 
 ## Rules that must always hold
 1. A phrase always has the same number of beats, and the card under the rhyme's last beat is the one that goes out.
@@ -16,6 +16,7 @@ None.
 10. The watcher that I'm shown as I choose my hopes is the one whose guesses I'm scored by, and the child that I'm told I watch is the one whom my bets are scored against.
 11. Once locked, my bets never change, and are the ones scored.
 12. Looking back shows each count as it really happened, and changes nothing in the game.
+13. Any hope that's shown with a count is one that its player played for in this game, and is described as that count really left it.
 
 ## Other rules
 - There are three players and fifteen cards, five of each kind.
@@ -38,6 +39,8 @@ None.
 - The ending shows your bets, which were right, and who earned an extra star and why.
 - Looking back covers only this game's finished counts, and always opens at the latest. A count is finished once its card has gone out.
 - A spared card is any other that the player could have knocked out. A card that's left in reach is one that the next player could knock out, so the last count leaves none.
+- Looking back shows the hopes of the count's player, and nobody else's. Yours are always shown, and a child's once your bets are locked. Until then a child's count has no ♥, and a line says that their hopes are still secret.
+- A hope is described by the first of these that was true just after the count: gone, safe, in reach, sheltered. Each that isn't gone has a ♥ in the circle, which hides neither ◆ nor !.
 - While you look back, ? shows the rules and returns to the same count, and q does what it would have done where you came from.
 - A finished game keeps its winners when the watcher changes.
 - You go first in the first game, and the first turn then passes round, though whoever counts last has an edge.
