@@ -68,9 +68,11 @@ fn draw_card(edit page: Frame, area: Area, card: Card, is_safe: Bool, marks: Mar
   paint.outline(edit page, area, border, style)
 
   page.put(area.left + 2, area.top, card.kind.name, style)
-  if marks.threatened.has(card) { page.put_row(area.left + 7, area.top, [threat_mark]) }
-  if marks.spared.has(card) { page.put_row(area.left + 9, area.top, [spared_mark]) }
+
+  // The heart comes first, since the spared mark takes the space before it.
   if marks.hopes.has(card) { page.put(area.left + 8, area.top, " ♥ ", paint.hope) }
+  if marks.threatened.has(card) { page.put_row(area.left + 7, area.top, [threat_mark]) }
+  if marks.spared.has(card) { page.put_row(area.left + 8, area.top, [spared_mark]) }
 
   inside = area.width - 2
   title = card.title.pad_start((inside + card.title.size) / 2).pad_end(inside)

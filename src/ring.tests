@@ -33,6 +33,12 @@ test "a hope, a threat, the finger and the last of a kind are each marked" {
   expect text.count(each("╭─pet──! ♥ ╮", "┗━━━━2━━━━━┛", "╚═══safe═══╝")) == 1
 }
 
+test "no mark hides another, or the card's kind" {
+  (card, top) = each((Card.baker, "╭─job──!◆♥ ╮"), (Card.igloo, "╭─home─!◆♥ ╮"))
+  text = drawn(fixtures.ground(), Marks { hopes: [card], threatened: [card], spared: [card] })
+  expect text.count(top) == 1
+}
+
 expect beat_numbers(:cat, [:cat, :owl, :cat]) == "1,3"
 expect beat_numbers(:cat, List.filled(24, Card.cat)) == "…22,23,24"
 
