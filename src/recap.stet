@@ -1,13 +1,33 @@
-// Draws a finished count, for when you look back. It's handed nobody's hopes.
+// Draws a finished count, for when you look back. The only hopes that it's handed are those of that
+// count's player, and only if you may see them.
 import extra/tui { Frame, Run }
 import ./board
+import ./cards { Card, Future }
+import ./game { you }
 import ./paint { card_name, news_row, run }
+import ./playground { Position }
 import ./ring { Marks }
 import ./sight { Sight }
 import ./slate
 
-// `number` is 1 for the game's first count.
-pub fn draw(edit page: Frame, seen: Sight, number: Size) {
+const hopes_row = news_row + 2
+
+// How a count left a card.
+table Fate  | words: Str {
+  gone      | "gone"
+  safe      | "safe"
+  in_reach  | "in reach"
+  sheltered | "sheltered"
+}
+
+fn fate(position: Position, card: Card) -> Fate {
+  if not position.circle.standing.has(card) { return :gone }
+  if position.circle.is_safe(card) { return :safe }
+  if position.reach().has(card) { :in_reach } else { :sheltered }
+}
+
+// `number` is 1 for the game's first count. `hopes` are its player's, or none if they're secret.
+pub fn draw(edit page: Frame, seen: Sight, number: Size, hopes: Future?) {
   // You see the circle that this count left, with what was spared and what was left in reach.
   spec then = seen.ground.after_count(number)
   claim ring.draw called and slate.draw_chant called and board.deed called
@@ -26,7 +46,8 @@ pub fn draw(edit page: Frame, seen: Sight, number: Size) {
 
   turn = seen.ground.turns[number - 1]
   ground = seen.ground.after_count(number)
-  marks = Marks { spared: turn.spared(), threatened: ground.position.reach() }
+  hoped_for = hopes?.cards() else []
+  marks = Marks { hopes: hoped_for, spared: turn.spared(), threatened: ground.position.reach() }
   ring.draw(edit page, ground, seen.names(), marks)
   slate.draw_chant(edit page, ground.position.rhyme, ground.position.rhyme.count().beats)
 
@@ -37,6 +58,15 @@ pub fn draw(edit page: Frame, seen: Sight, number: Size) {
     card_name(turn.knocked_out()),
     run(" went out."),
   ])
+
+  whose = if turn.seat == you { "Your" } else { "{seen.names()[turn.seat]}'s" }
+  if hopes is none {
+    paint.centered(edit page, hopes_row, [
+      run("{whose} hopes are secret until your bets are locked.", paint.faint),
+    ])
+  } else {
+    draw_hopes(edit page, whose, hoped_for.map(hope => (hope, fate(ground.position, hope))))
+  }
 
   explain(
     edit page,
@@ -59,6 +89,15 @@ pub fn draw(edit page: Frame, seen: Sight, number: Size) {
     ("?", "rules"),
     ("q", "quit"),
   ])
+}
+
+fn draw_hopes(edit page: Frame, whose: Str, fates: [(Card, Fate)]) {
+  var runs: List<Run> = [run("♥ {whose} hopes:", paint.hope)]
+  for at, (hope, left) in fates {
+    runs += [run(if at == 0 { " " } else { ", " }), card_name(hope), run(" {left.words}")]
+  }
+
+  paint.centered(edit page, hopes_row, runs)
 }
 
 fn explain(edit page: Frame, row: Int, mark: Run, name: Str, meaning: Str) {

@@ -2,11 +2,12 @@
 // then placing your bets.
 part lemmas/round
 
+import ./cards { Future }
 import ./circle { Direction }
 import ./game { Game, Outcome, you }
 import ./gossip { Guess }
 import ./picker { Picker, Step }
-import ./playground { Position }
+import ./playground { Position, Seat }
 import ./rhyme { Move, Phrase }
 import ./sight { Selection, Sight, Stage, selection_for }
 
@@ -154,6 +155,12 @@ pub fn Round.outcome(self) -> Outcome? {
 
   :over(bets) = @stage else return none
   @game.outcome(bets)
+}
+
+// Returns this player's hopes, if you may see them. A child's are secret until your bets lock.
+pub fn Round.known_hopes(self, seat: Seat) -> Future? {
+  if seat == you { return @game.your_hopes }
+  (try @outcome()).hopes[seat]
 }
 
 // Returns how long to wait before `advance`, or none if it's waiting for you.

@@ -84,7 +84,7 @@ fn draw(state: App) -> Frame {
     recap.draw called
   }
 
-  claim before recap.draw(_, seen, number) {
+  claim before recap.draw(_, seen, number, _) {
     state.scene is :playing(current) and seen == current.sight() and state.recalled_count == number
   }
 
@@ -104,8 +104,10 @@ fn draw(state: App) -> Frame {
   page.put(0, 0, "Tinker, Tailor, Astronaut", paint.faint)
   match state.scene {
     :wishing(wished) => wished.draw(edit page, state.playmates)
-    :playing(current) if state.recalled_count is some(number) =>
-      recap.draw(edit page, current.sight(), number)
+    :playing(current) if state.recalled_count is some(number) => {
+      player = current.game.ground.turns[number - 1].seat
+      recap.draw(edit page, current.sight(), number, current.known_hopes(player))
+    }
     :playing(current) if current.stage is :over(_) => {
       outcome = current.outcome() else panic("the game is over")
       ending.draw(edit page, current.sight().names(), outcome, state.outcomes())
