@@ -25,6 +25,8 @@ Your guesses are **your bets**. After the last count, and before the fortune is 
 
 To work them out, press l and **look back** at this game's counts while the game waits. Each shows who chose it, what they changed, the rhyme, the card that went out and the circle that it left. A ◆ marks each card that the player spared, and a ! each that they left in reach of the next player. A tip: children tend to keep their hopes out of the next player's reach.
 
+Looking back also shows **what each count was played for**. A ♥ marks each of that player's hopes that's still standing, and a line names all three, each with the first of these that was true just after the count: **gone** if it's out, **safe** if it's the last of its kind, **in reach** if the next player could knock it out, or else **sheltered**. Your own counts always show your hopes. A child's stay secret until your bets are locked, so look back from the ending to see those.
+
 ## Playing
 It needs a terminal of at least 80 columns and 24 rows.
 

@@ -40,6 +40,10 @@ const watching_sections: List<(Text, Text)> = [
     "Look",
     "Press l to look back at this game's counts. A ◆ marks each card that the player spared, and a ! each that they left in reach of the next player. ← and → step through the counts, ↑ and ↓ through that player's, and l or Esc takes you back.",
   ),
+  (
+    "Hopes",
+    "A ♥ marks that player's hopes, and a line says how the count left each: gone, safe, in reach, or sheltered from the next player. A child's are only shown once your bets are locked.",
+  ),
   ("Tip", "Children tend to keep their hopes out of the next player's reach."),
 ]
 

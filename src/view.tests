@@ -122,6 +122,8 @@ test "the rules explain watchers on a second page, and both end above the row of
         "that child watches your watcher",
         "earns an extra ★",
         "Press l",
+        "A ♥ marks that player's hopes",
+        "only shown once your bets are locked.",
         "keep their hopes out of the next player's reach.",
       )
     )
