@@ -63,13 +63,14 @@ The numbers are those of the rules in NOTES.md. Apart from the two in rule 3 tha
 10. **The watcher that you're shown.** The screen where you choose your hopes always names your watcher and the child that you watch, and the board always names that child too. The game starts with those two, and nothing in play changes them. You're scored by the last guesses from your watcher's seat, and the other child by your bets. The proof stops at the names that are handed over to be drawn. That a seat's guesses are made by the child who sits there is only tested.
 11. **Your bets.** You bet after the last count, from the cards that were dealt. A game has no outcome until you choose the pet, which locks it with the job and the home that you'd picked. No key or timer changes them after that, and they're the ones scored.
 12. **Looking back.** A count is shown with its own player and move, and with the rhyme and the circle just as it left them, however many counts have followed. The cards marked as spared are exactly the others that a move could have knocked out, and those left in reach are exactly the ones that the next move could. The proof stops at what's handed over to be drawn, and the count's number and the sentence naming the card that went out are only tested. No key or timer changes this game, an earlier one or a later deal as you start looking back, while you do, or as you stop.
+13. **What a count was played for.** A count is shown with the hopes that its own player played for in this game, and the hearts are for those alone. Yours are always shown, and a child's exactly when your bets are locked. Each is described from the circle and the rhyme that the count left: gone exactly when it's out, safe exactly when it's the last of its kind, in reach exactly when some next move would knock it out, and otherwise sheltered. The proof stops at what's handed over to be drawn, so the line's words and the name in it, and that a card that's out has no ♥, are only tested.
 
 ## What's only tested
 - That the children and the screens never panic, over whole games of keys and timers at random.
 - Which guess a child names, whispers or taunts with, and that the children guess well and can be bluffed, over hundreds of simulated games.
 - That the children hope, move and guess the same whichever of them is watching you.
 - What each key does, including which card or phrase a number picks, and the timers.
-- Where things are drawn, and their wording. That includes that the cards are drawn clockwise in the order that they're counted, the result of each count, the mark on your watcher's row, the ending's rows, what it says of who watched whom, your bets and the extra stars, its tally of wins, and the fortune as it's shown and printed.
+- Where things are drawn, and their wording. That includes that the cards are drawn clockwise in the order that they're counted, the result of each count, the mark on your watcher's row, that none of ♥, ◆ and ! hides another, the ending's rows, what it says of who watched whom, your bets and the extra stars, its tally of wins, and the fortune as it's shown and printed.
 
 ## What's checked in other ways
 - As you finish choosing your hopes or your bets, the program checks that they're a job, a home and a pet.

@@ -36,7 +36,7 @@ pub fn Game.new(ground: Playground, playmates: Playmates, your_hopes: Future, se
 }
 
 // Returns the hopes that the player in this seat plays for, and is scored on.
-spec fn Game.hopes_of(self, seat: Seat) -> Future {
+pub spec fn Game.hopes_of(self, seat: Seat) -> Future {
   if seat == you { @your_hopes } else { @secrets.hopes[seat - 1] }
 }
 

@@ -56,6 +56,8 @@ pub fn Position.reach(self) -> List<Card> {
     any move in @rhyme.moves() { @landing(move) == card }
   }
 
+  claim every card in result { @circle.standing.has(card) and not @circle.is_safe(card) }
+
   if @circle.is_settled() { return [] }
   landings = @rhyme.moves().map(move => @landing(move))
   @circle.standing.filter(card => landings.has(card))

@@ -5,7 +5,8 @@ import ./board
 import ./cards { Card, Future }
 import ./game { you }
 import ./paint { card_name, news_row, run }
-import ./playground { Position }
+import ./playground { Position, Seat }
+import ./rhyme { Move }
 import ./ring { Marks }
 import ./sight { Sight }
 import ./slate
@@ -21,9 +22,24 @@ table Fate  | words: Str {
 }
 
 fn fate(position: Position, card: Card) -> Fate {
+  spec standing = position.circle.standing
+  claim (result == :gone) == not standing.has(card)
+  claim (result == :safe)
+    == (standing.has(card) and standing.count(other => other.kind == card.kind) == 1)
+
+  // A card is in reach exactly when some move would knock it out, so no sheltered one can go next.
+  claim every move: Move {
+    if position.allows(move) and position.landing(move) == card { result == :in_reach }
+  }
+
+  claim if result == :in_reach {
+    any move in position.rhyme.moves() { position.landing(move) == card }
+  }
+
+  reach = position.reach()
   if not position.circle.standing.has(card) { return :gone }
   if position.circle.is_safe(card) { return :safe }
-  if position.reach().has(card) { :in_reach } else { :sheltered }
+  if reach.has(card) { :in_reach } else { :sheltered }
 }
 
 // `number` is 1 for the game's first count. `hopes` are its player's, or none if they're secret.
@@ -44,6 +60,21 @@ pub fn draw(edit page: Frame, seen: Sight, number: Size, hopes: Future?) {
     then.turns.last() is some(latest) and name == seen.names()[latest.seat] and move == latest.move
   }
 
+  // The hearts are for those hopes alone. A line names their owner, and how this count left each.
+  claim before ring.draw(_, _, _, shown_marks) {
+    every card: Card {
+      shown_marks.hopes.has(card) == (hopes is some(hoped) and hoped.has(card))
+    }
+  }
+
+  claim if hopes is none { draw_hopes never called } else { draw_hopes called }
+  claim before draw_hopes(_, owner, fates) {
+    then.turns.last() is some(latest)
+      and owner == possessive(seen, latest.seat)
+      and hopes is some(hoped)
+      and fates == [hoped.job, hoped.home, hoped.pet].map(hope => (hope, fate(then.position, hope)))
+  }
+
   turn = seen.ground.turns[number - 1]
   ground = seen.ground.after_count(number)
   hoped_for = hopes?.cards() else []
@@ -59,7 +90,7 @@ pub fn draw(edit page: Frame, seen: Sight, number: Size, hopes: Future?) {
     run(" went out."),
   ])
 
-  whose = if turn.seat == you { "Your" } else { "{seen.names()[turn.seat]}'s" }
+  whose = possessive(seen, turn.seat)
   if hopes is none {
     paint.centered(edit page, hopes_row, [
       run("{whose} hopes are secret until your bets are locked.", paint.faint),
@@ -89,6 +120,10 @@ pub fn draw(edit page: Frame, seen: Sight, number: Size, hopes: Future?) {
     ("?", "rules"),
     ("q", "quit"),
   ])
+}
+
+fn possessive(seen: Sight, seat: Seat) -> Text {
+  if seat == you { "Your" } else { "{seen.names()[seat]}'s" }
 }
 
 fn draw_hopes(edit page: Frame, whose: Str, fates: [(Card, Fate)]) {

@@ -159,6 +159,9 @@ pub fn Round.outcome(self) -> Outcome? {
 
 // Returns this player's hopes, if you may see them. A child's are secret until your bets lock.
 pub fn Round.known_hopes(self, seat: Seat) -> Future? {
+  claim (result is none) == (seat != you and @stage is not :over(_))
+  claim if result is some(hopes) { hopes == @game.hopes_of(seat) }
+
   if seat == you { return @game.your_hopes }
   (try @outcome()).hopes[seat]
 }

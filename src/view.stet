@@ -5,6 +5,7 @@ import ./app { App }
 import ./board
 import ./chatter
 import ./ending
+import ./game { you }
 import ./paint { page_height, page_width }
 import ./picker { Step }
 import ./playground { seat_count }
@@ -86,6 +87,18 @@ fn draw(state: App) -> Frame {
 
   claim before recap.draw(_, seen, number, _) {
     state.scene is :playing(current) and seen == current.sight() and state.recalled_count == number
+  }
+
+  // It shows what that count's player played for in this game, unless that's a child and your bets
+  // aren't locked.
+  claim before recap.draw(_, _, number, hopes) {
+    state.scene is :playing(current)
+      and current.game.ground.turns.get(number - 1) is some(turn)
+      and if turn.seat == you or current.stage is :over(_) {
+        hopes == current.game.hopes_of(turn.seat)
+      } else {
+        hopes is none
+      }
   }
 
   // The ending shows this game's outcome, under its players' names.

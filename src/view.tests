@@ -2,7 +2,7 @@
 import random
 import ./cards { Card, Future }
 import ./fixtures
-import ./game { Game, you }
+import ./game { Game }
 
 const up = "\x1b[A"
 const down = "\x1b[B"
