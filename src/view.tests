@@ -876,3 +876,29 @@ test "a child's counts show no hopes until your bets are locked, even after an e
     )
   }
 }
+
+test "in any deal, the line of hopes agrees with the circle above it and with the ending" (
+  seed: u16,
+) {
+  var player = Player.new(seed)
+  last_screen = player.play_game()
+  var screen = player.press("l")
+  for _ in 0..12 {
+    name = "{screen.lines()[paint.news_row].trim().cut(' ').0}"
+    row = hoped_for(name, last_screen)
+    hopes = Card.all.filter(card => row.contains(card.title))
+    out = marked('✗', screen, 1)
+    fates = hopes.map(hope => {
+      if out.has(hope) { return "{hope.title} gone" }
+      if marked('═', screen).has(hope) { return "{hope.title} safe" }
+      if marked('!', screen).has(hope) { "{hope.title} in reach" } else { "{hope.title} sheltered" }
+    })
+
+    whose = if name == "You" { "Your" } else { "{name}'s" }
+    expect hopes_line(screen) == "♥ {whose} hopes: {fates.join(", ")}"
+    expect marked('♥', screen) == Set.of(hopes).difference(out)
+    screen = player.press(left)
+  }
+
+  expect player.press("l") == last_screen
+}
