@@ -49,28 +49,34 @@ It needs a terminal of at least 80 columns and 24 rows.
 | q | Quits, and prints the fortune of each game that reached its last count |
 
 ## What's proved
-The numbers are those of the rules in NOTES.md. Apart from the two in rule 3 that say so, the proofs are about calls that return, and don't show that the program never panics.
+The numbers are those of the rules in NOTES.md. Where a rule says that something is shown, the proof is that the right cards and names reach the code that draws them. How they're drawn is only tested. The proofs don't rule out a crash, except where rule 3 says so.
 
-1. **The count.** A phrase has as many beats as syllables. A rhyme has the sum of its lines' beats, and runs anticlockwise when an odd number of them reverse. Each beat falls on the next card that can be counted, starting from the gap, and a turn knocks out the card under the last beat and no other. The next count starts from the new gap, with the cards in their old order.
+1. **The count.** A phrase has a beat for each syllable, and a rhyme has the beats of all its lines. It runs anticlockwise when an odd number of them reverse. A count starts from the last gap, goes a card to each beat, and knocks out just the card under the last beat. The other cards keep their order.
 2. **Skipping.** No beat falls on a card that's out, or on the last card of its kind.
-3. **The end.** A deal has five different cards of each kind. Every turn costs one card, the counting is over exactly when one of each kind is left, and the fortune is those three. Neither counting out an allowed move nor picking out those three can panic. From the last count on, that fortune is on the list to be printed, whether or not you've bet. Printing the list is only tested. Dealing again keeps the outcome of every finished game, and passes the first turn on.
-4. **Moves.** A move changes only the phrases that it names, and always changes the rhyme's length or direction. A game has six phrases, none is lost, the rhyme is never empty, and there's always a move to make. Any spare can be added or swapped for any line, and any line but an only one can be removed. Only such a move is chanted, and the turn passes round in order.
-5. **The children can't peek.** With the same deal and the same counts, they have the same hopes and guesses, and chant and play the same moves, whatever you hope for, and however you picked it. What a child believes about a player depends only on the deal and that player's counts. Their whispers, taunts and rows of guesses are made from those guesses and from what everyone can see, by code that's handed neither your hopes nor the page that shows them. The proof stops there: that your hopes change no other words on the screen, apart from your own reminders, is only tested.
-6. **The preview.** Every move that you can confirm has one. Its headline names one card, and the finger is put on the same one. Confirming chants the move that was previewed, nothing can change that move during the chant, and that card goes out. The proof stops at the words and marks that are handed over to be drawn.
-7. **The children's secrets.** Until your bets are locked, every cell of the game's page is the same after the same moves, whatever the children hope for. That includes each preview, beat and result, the betting, and each count that you look back at. Aiming offers the same moves too, and the pace is the same. A child's own moves do depend on their hopes, as they're meant to.
-8. **Who wins.** You're scored on the hopes that you started the game with, and each child on the hopes that they played for. A child only knocks out one of those if every move would. A player has a star for each hope that's in the fortune, and one more exactly when they name all three hopes of the player that they watch. A secret is a hope that the watcher's last guesses about that player don't name. The winners are exactly those whom nobody beats on stars and then secrets, and there's always at least one.
-9. **One watcher each.** Every player watches exactly one other, and is watched by exactly one. You watch the child who isn't watching you. Whatever anyone but a player's watcher had guessed, that player would have the same secrets. Your watcher is the child just after you in each odd-numbered game, and the other child in the rest. A finished game keeps its own watchers and bets, and so its winners, when you deal again.
-10. **The watcher that you're shown.** The screen where you choose your hopes always names your watcher and the child that you watch, and the board always names that child too. The game starts with those two, and nothing in play changes them. You're scored by the last guesses from your watcher's seat, and the other child by your bets. The proof stops at the names that are handed over to be drawn. That a seat's guesses are made by the child who sits there is only tested.
-11. **Your bets.** You bet after the last count, from the cards that were dealt. A game has no outcome until you choose the pet, which locks it with the job and the home that you'd picked. No key or timer changes them after that, and they're the ones scored.
-12. **Looking back.** A count is shown with its own player and move, and with the rhyme and the circle just as it left them, however many counts have followed. The cards marked as spared are exactly the others that a move could have knocked out, and those left in reach are exactly the ones that the next move could. The proof stops at what's handed over to be drawn, and the count's number and the sentence naming the card that went out are only tested. No key or timer changes this game, an earlier one or a later deal as you start looking back, while you do, or as you stop.
-13. **What a count was played for.** A count is shown with the hopes that its own player played for in this game, and the hearts are for those alone. Yours are always shown, and a child's exactly when your bets are locked. Each is described from the circle and the rhyme that the count left: gone exactly when it's out, safe exactly when it's the last of its kind, in reach exactly when some next move would knock it out, and otherwise sheltered. The proof stops at what's handed over to be drawn, so the line's words and the name in it, and that a card that's out has no ♥, are only tested.
+3. **The end.** A deal has five different cards of each kind. Every turn costs one card, and no kind is ever wiped out. A fortune is the three cards that are left when there's just one of each kind. Neither playing an allowed move nor picking out those three can crash. Every finished game's fortune is kept for printing, whether or not you've bet, and each new deal passes the first turn on. That play always goes on until just three cards are left is only tested.
+4. **Moves.** You can add any spare, swap it for any line, or remove a line unless it's the only one. No other move is played, and there's always a move to make. A move changes only the phrases that it names, and always changes the rhyme's length or direction. None of a game's six phrases is lost, and the turn passes round in order.
+5. **The children can't peek.** Given the same deal and the same counts, they hope, guess, move, whisper and taunt the same, whatever you hope for and however you picked it. What a child believes about a player depends only on the deal and that player's counts. That nothing else on the screen speaks for the children is only tested.
+6. **The preview.** Before you confirm a move, you're shown one card, by name and in the circle. That's the card that goes out, and nothing can change your move once its count has begun.
+7. **The children's secrets.** Until your bets are locked, the children's hopes affect only the moves that they choose. After the same moves, the game looks the same, runs at the same pace and offers you the same moves, whatever they hope for. That includes betting and looking back.
+8. **Who wins.** Each player is scored on the hopes that they played for, and a child only knocks out one of their own if every move would. A player has a star for each hope in the fortune, and one more if they name all three hopes of the player that they watch. A secret is a hope that its owner's watcher doesn't name in their final guesses. The winners are those whom nobody beats on stars and then secrets, and there's always at least one. That you play for the three cards that you picked is only tested, and so is the line that announces the winner.
+9. **One watcher each.** Every player watches exactly one other, and is watched by exactly one. Nobody else's guesses affect their secrets. Your watcher is the child just after you in odd-numbered games, and the other child in the rest. You watch the child who isn't watching you. Dealing again never changes a finished game's watchers, bets or winners.
+10. **The watcher that you're shown.** As you choose your hopes, you're shown your watcher and the child that you watch, and you're shown that child again in play. Neither changes during the game. You're scored by the final guesses in your watcher's name, and the other child by your bets. That those guesses are really that child's own is only tested.
+11. **Your bets.** You bet after the last count, on the cards that were dealt, and the game isn't scored until you have. Choosing the pet locks it with the job and the home that you'd picked. Those three never change, and are the ones scored.
+12. **Looking back.** A count is shown with its own player and move, and with the rhyme and the circle just as it left them. The cards marked ! are exactly those that the next move could knock out. The cards marked ◆ are those that the player could have knocked out, apart from the one that's shown as going out. That it's the right one is only tested. Looking back changes nothing in this game, an earlier one or a later deal.
+13. **What a count was played for.** A count is shown with the hopes that its own player played for in this game, and only those get a ♥. Yours are always shown, and a child's exactly when your bets are locked. Each is called gone, safe, in reach or sheltered, just as that count left it.
 
 ## What's only tested
-- That the children and the screens never panic, over whole games of keys and timers at random.
-- Which guess a child names, whispers or taunts with, and that the children guess well and can be bluffed, over hundreds of simulated games.
+As well as what's named above:
+- That the children and the screens never crash, over whole games of keys and timers at random.
+- Which guesses a child makes, whispers or taunts with, and that the children guess well and can be bluffed, over hundreds of simulated games.
 - That the children hope, move and guess the same whichever of them is watching you.
 - What each key does, including which card or phrase a number picks, and the timers.
-- Where things are drawn, and their wording. That includes that the cards are drawn clockwise in the order that they're counted, the result of each count, the mark on your watcher's row, that none of ♥, ◆ and ! hides another, the ending's rows, what it says of who watched whom, your bets and the extra stars, its tally of wins, and the fortune as it's shown and printed.
+- How the circle is drawn: the order of the cards, which are crossed out, which are labelled "in reach" on your turn, that a card that's out has no ♥, and that none of ♥, ◆ and ! hides another.
+- The wording and layout of each screen. That includes each count's result, the mark on your watcher's row, the count's number and the line of hopes as you look back, and all that the ending says, with its tally of wins.
+- Showing and printing the fortune.
+
+## What's neither proved nor tested
+- That a preview's ! marks and its warning about your hopes are for the cards that the next child could really reach. Only the warning's wording is tested.
 
 ## What's checked in other ways
 - As you finish choosing your hopes or your bets, the program checks that they're a job, a home and a pet.
