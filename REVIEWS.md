@@ -22,3 +22,21 @@ All of this was on the built program, on a terminal.
 In a scratch copy, each of these slips left all 174 claims proved. The committed program has none of them, and README.md now names each gap.
 - **The tests missed it too:** a preview's ! marks and its "Mind your …" warning, worked out from the circle before the move and not after it.
 - **The tests caught it:** the wrong card recorded as knocked out, which also makes the ◆ marks wrong; a game that stops one count early; a game that starts with a pet that you didn't pick; the wrong child announced as the winner; the wrong cards labelled "in reach" on your turn; and a child who guesses all five cards of a kind.
+
+## 2027-01-08, second review, at 609bc5b
+
+**No bug found.**
+
+### What I tried
+I read the code, and then tried what the first review doesn't list, on the built program.
+- Every move on 480 of your turns, in 120 games from 40 seeds. Each of the 6,530 was picked and put back by its numbers, and its preview named the card that I counted to from the screen. ← or → with ↓ reached exactly the same moves, "There are N ways" was always right, and Enter never removed the only line.
+- The 377 taunts and 405 whispers in those games. Each taunt named the card that then went out, and each about you matched that child's row of guesses. Each whisper was about the other child, and a card that was neither out nor safe.
+- Six games at the game's own pace, with no Space, three of them under a stream of mouse events and stray keys. All 649 beats were shown in order, each with its syllable lit, and the last was on the card that went out. The endings matched those of the same games when hurried.
+- 1,000 games in one sitting, which took 41 seconds and 5 MB. The tally still fitted, and all 1,000 fortunes were printed.
+- A whole game under each of ten settings, including NO_COLOR, TERM=dumb, no TERM and the C locale. I also tried the keypad's Enter, the other encoding of →, the mouse, control keys, Esc just before another key, and a pipe as input, which is refused.
+- Starting in the background, Ctrl-Z followed by `bg` and `fg` or by `kill`, and SIGSTOP and SIGTSTP from outside. The finished fortune was always printed. The game also survived output that wasn't read for 12 seconds, and ended when its terminal was closed, even with SIGHUP ignored.
+
+### For the owner to decide
+The first review's four questions are still open. These two are smaller.
+1. **Should the line about your watcher mention the extra star?** As you choose your hopes, it says "Your watcher is Mina, whose final guesses count in a tie." But they count without a tie too. With `--seed 21` and hopes 4, 5, 5, play each turn by → and Enter, and bet 4, 4, 3. Mina's guesses earn her a second star, and she wins outright. The scoring is right, and the rules explain it, but that line tells only half of it.
+2. **Should letters work with Caps Lock on?** L, N, Q and Y do nothing, while the numbers and arrows still work. So a player can finish a game, and then find that the keys for looking back, a new game and quitting all seem dead. Ctrl-C still quits.
