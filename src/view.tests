@@ -13,9 +13,13 @@ const backspace = "\x7f"
 
 type Player { state: App, session: ui.Session }
 
+fn Player.at_opening_rules(seed: u64, size: (Int, Int) = (80, 24)) -> Player {
+  Player { state: App.new(seed), session: ui.Session.new(size) }
+}
+
 // Starts just past the page of rules.
 fn Player.new(seed: u64 = 1) -> Player {
-  var player = Player { state: App.new(seed), session: ui.Session.new((80, 24)) }
+  var player = Player.at_opening_rules(seed)
   expect player.press("").contains("Bluff")
   _ = player.press("\r")
   player
@@ -24,8 +28,12 @@ fn Player.new(seed: u64 = 1) -> Player {
 // Returns the text on the screen after these keys are typed.
 fn Player.press(edit self, keys: Str) -> Text {
   @session.send_keys(keys)
+  @frame().text()
+}
+
+fn Player.frame(edit self) -> Frame {
   edit state = @state
-  @session.render((edit provider) => with ui.View = edit provider { show(edit state) }).text()
+  @session.render((edit provider) => with ui.View = edit provider { show(edit state) })
 }
 
 // Lets the game run by itself until it needs a key.
@@ -901,4 +909,61 @@ test "in any deal, the line of hopes agrees with the circle above it and with th
   }
 
   expect player.press("l") == last_screen
+}
+
+// Returns the card that's highlighted, which has to be the same in the list and in the circle.
+fn Player.highlighted(edit self) -> Card? {
+  lit = ui.highlighted_text(@frame())
+  if lit.is_blank() { return none }
+  [card] = Card.all.filter(card => lit.contains(card.title)) else panic("it's one card: {lit}")
+  expect lit.count(card.title) == 2
+  card
+}
+
+test "holding Enter to close the opening rules chooses no hope" {
+  var player = Player.at_opening_rules(21)
+  var screen = player.press("\r".repeat(20))
+  expect screen.contains("Which job do you") and marked('♥', screen).is_empty()
+  expect player.highlighted() is none
+
+  _ = player.press(down)
+  expect player.highlighted() == :pirate
+  screen = player.press("\r".repeat(20))
+  expect screen.contains("Which home do you") and marked('♥', screen) == Set.of([Card.pirate])
+  expect player.highlighted() is none
+}
+
+test "holding or tapping Enter as the bets open chooses no bet" {
+  between_presses = each(30ms, 200ms)
+  var player = Player.new(21)
+  var screen = player.press("111" + "      {right}\r".repeat(4) + "     ")
+  expect screen.contains("Out goes") and player.round().game.is_over()
+  for _ in 0..100 {
+    player.session.advance(between_presses)
+    screen = player.press("\r")
+  }
+
+  expect screen.contains("Which job did Otis") and not screen.contains("So far")
+  expect player.highlighted() is none
+  for card in [Card.baker, :wizard] {
+    _ = player.press(up)
+    expect player.highlighted() == card
+  }
+
+  expect player.press("\r{down.repeat(4)}\r{right.repeat(3)}\r").contains("You win!")
+  expect player.round().outcome()?.your_bets == Future { job: :wizard, home: :igloo, pet: :goose }
+}
+
+test "a highlight outlasts looking back and the rules, but not taking the bet back" {
+  var player = Player.new(21)
+  _ = player.play_counts()
+  for keys in ["{down}{down}", "ll", "?{escape}"] {
+    _ = player.press(keys)
+    expect player.highlighted() == :spy
+  }
+
+  expect player.press("\r").contains("So far: the Spy.")
+  screen = player.press(backspace)
+  expect screen.contains("Which job did Otis") and player.highlighted() is none
+  expect player.press("\r") == screen
 }
