@@ -1,6 +1,6 @@
 // A Session runs the view with no terminal.
 import random
-import ./cards { Card, Future }
+import ./cards { Card, Future, Kind }
 import ./fixtures
 import ./game { Game }
 
@@ -966,4 +966,51 @@ test "a highlight outlasts looking back and the rules, but not taking the bet ba
   screen = player.press(backspace)
   expect screen.contains("Which job did Otis") and player.highlighted() is none
   expect player.press("\r") == screen
+}
+
+// Answers the three questions by keys at random, beside a model of what each key should do. Returns
+// the cards that the model chose.
+fn Player.choose_at_random(edit self, dealt: [Card], edit rng: random.Rng) -> List<Card> {
+  var keys: List<Text> = ["\r", "\r", "\r", up, down, left, right, backspace]
+  keys += ["{1 + rng.below(5)}", "6", " ", "n", "ll", "??", "?{right}{down}1\r"]
+  var chosen = List<Card>(), lit: Int? = none
+  while Kind.all.get(chosen.size) is some(kind) {
+    offered = dealt.filter(card => card.kind == kind)
+    expect @press("").contains("Which {kind.name} d")
+    expect @highlighted() == lit.map(at => offered[at])
+
+    key = keys[rng.below(keys.size)]
+    _ = @press(key)
+    answer: Int? = if key == "\r" { lit } else { key.to_int().map(number => number - 1) }
+    if answer is some(at) and at < 5 {
+      chosen.push(offered[at])
+      lit = none
+    } else if key == backspace {
+      _ = chosen.pop()
+      lit = none
+    } else if key == down or key == right {
+      lit = if lit is some(at) and at < 4 { at + 1 } else { 0 }
+    } else if key == up or key == left {
+      lit = if lit is some(at) and at > 0 { at - 1 } else { 4 }
+    }
+  }
+
+  chosen
+}
+
+test "a hope or a bet is only ever a card that you chose by its number, or by an arrow and Enter" (
+  seed: u16,
+) {
+  var player = Player.new(seed), rng = random.new(seed)
+  for _ in 0..2 {
+    :wishing(wished) = player.state.scene else panic("a game starts with a wish")
+    dealt = copy wished.ground.dealt
+    hopes = player.choose_at_random(dealt, edit rng)
+    expect player.round().game.your_hopes.cards() == hopes
+
+    _ = player.play_counts(hopes: "")
+    bets = player.choose_at_random(dealt, edit rng)
+    expect player.round().outcome()?.your_bets.cards() == bets
+    _ = player.press("\rn")
+  }
 }
