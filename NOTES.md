@@ -17,6 +17,7 @@
 11. Once locked, my bets never change, and are the ones scored.
 12. Looking back shows each count as it really happened, and changes nothing in the game.
 13. Any hope that's shown with a count is one that its player played for in this game, and is described as that count really left it.
+14. A hope or a bet is only ever a card whose number I pressed, or that I highlighted with an arrow before I pressed Enter.
 
 ## Other rules
 - There are three players and fifteen cards, five of each kind.
@@ -32,6 +33,8 @@
 - You're told who's watching you, and whom you're watching, while you choose your hopes and in play, and not by color alone. The ending says who watched whom.
 - The child who isn't watching you still guesses at your hopes, shows those guesses, taunts you and goes after your cards.
 - After the last count's result, you bet on the job, home and pet of the child that you watch, with the cards and keys that chose your hopes. Choosing the pet locks all three, and nothing else gets you past them.
+- Backspace on the question about the job has no choice to take back, and just clears the highlight.
+- The rules, looking back, a small window and the question about quitting all leave the highlight, or the lack of one, as it was.
 - Your bets are your final guesses. Your watcher still whispers about the child that you watch, but those guesses don't count.
 - A secret is a hope that its owner's watcher doesn't name in their guesses after the last count. So one that was named earlier and then dropped is a secret, and a late bluff pays.
 - A hope that's been knocked out can still be guessed, or kept secret.

@@ -36,7 +36,8 @@ It needs a terminal of at least 80 columns and 24 rows.
 
 | Key | What it does |
 |-|-|
-| 1 to 5, or arrows and Enter | Chooses a hope or a bet |
+| 1 to 5 | Chooses a hope or a bet at once |
+| Arrows, then Enter | Highlights a hope or a bet, and then chooses it. Each question opens with no card highlighted, and until one is, Enter does nothing. ↓ or → starts at the first card, and ↑ or ← at the last |
 | Backspace | Takes back the last hope or bet, until the pet is chosen |
 | 1 to 6 | Picks a spare phrase to add, a line to remove, or one of each to swap |
 | ← → | Finds a move that lands on the next card in reach |

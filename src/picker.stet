@@ -8,7 +8,8 @@ pub type Step = pick(number: Int) | pick_at_cursor | move_cursor(rows: Int) | go
 pub type Picker {
   pub readonly dealt: List<Card>,
   pub readonly picked: List<Card> = [],
-  cursor: Size = 0,
+  // Each question opens without one, so that an Enter meant for the screen before chooses nothing.
+  cursor: Size? = none,
 }
   // You pick a job and then a home, each from the circle.
   claim @picked.size < Kind.all.size
@@ -19,14 +20,14 @@ pub fn Picker.new(dealt: [Card]) -> Picker { Picker { dealt } }
 
 pub fn Picker.kind(self) -> Kind { Kind.all[@picked.size] }
 fn Picker.options(self) -> List<Card> { cards.of_kind(@dealt, @kind()) }
-pub fn Picker.card_at_cursor(self) -> Card { @options()[@cursor] }
+pub fn Picker.card_at_cursor(self) -> Card? { @options()[try @cursor] }
 
 // Returns all three cards if this step completes them.
 pub fn Picker.apply(edit self, step: Step) -> Future? {
   // Only choosing a pet does, and it joins the job and the home that you'd picked.
   spec chosen = match step {
     :pick(number) => (old self).options().get(number - 1)
-    :pick_at_cursor => (old self).options().get(old @cursor)
+    :pick_at_cursor => (old self).card_at_cursor()
     :move_cursor(_) | :go_back => none
   }
 
@@ -38,11 +39,16 @@ pub fn Picker.apply(edit self, step: Step) -> Future? {
 
   match step {
     :pick(number) => return @pick(number)
-    :pick_at_cursor => return @pick(@cursor + 1)
-    :move_cursor(rows) => @cursor = (@cursor + rows).floor_mod(@options().size)
+    :pick_at_cursor => return @pick((try @cursor) + 1)
+    :move_cursor(rows) => {
+      // A new cursor comes in from above the list if it's moving down, and otherwise from below.
+      count = @options().size
+      from: Int = @cursor else if rows > 0 { -1 } else { count }
+      @cursor = (from + rows).floor_mod(count)
+    }
     :go_back => {
       _ = @picked.pop()
-      @cursor = 0
+      @cursor = none
     }
   }
 
@@ -61,7 +67,7 @@ fn Picker.pick(edit self, number: Int) -> Future? {
   card = try @options().get(number - 1)
   if @picked is [job, home] { return Future { job, home, pet: card } }
   @picked.push(card)
-  @cursor = 0
+  @cursor = none
   none
 }
 

@@ -67,7 +67,7 @@ test "you choose a job, a home and a pet, and can go back" {
   expect player.press("6{backspace}").contains("Which job")
   expect player.press("12").contains("Which pet")
   expect player.press(backspace).contains("Which home")
-  expect player.press("{up}\r{down}{down}\r").contains("Your turn")
+  expect player.press("{up}\r{down}{down}{down}\r").contains("Your turn")
 
   played = player.round().game
   expect played.your_hopes == Future {
@@ -545,7 +545,7 @@ test "after the last count you bet, on the cards and with the keys that chose yo
 
   expect player.press("641").contains("So far: the Wizard and the Treehouse.")
   expect player.press(backspace).contains("Which home did Otis")
-  expect player.press(each("43", "{up}{left}\r{down}{right}\r")).contains("YOUR FORTUNE")
+  expect player.press(each("43", "{up}{left}\r{down}{right}{down}\r")).contains("YOUR FORTUNE")
   expect player.round().outcome()?.your_bets == Future { job: :wizard, home: :igloo, pet: :goose }
 }
 
@@ -966,6 +966,18 @@ test "a highlight outlasts looking back and the rules, but not taking the bet ba
   screen = player.press(backspace)
   expect screen.contains("Which job did Otis") and player.highlighted() is none
   expect player.press("\r") == screen
+}
+
+test "keys don't move the highlight behind the question about quitting, or in a small window" {
+  var player = Player.new(21)
+  _ = player.play_counts()
+  _ = player.press(each("", up))
+  card = player.highlighted()
+  _ = player.press("q{down}\rn")
+  player.session.resize((40, 10))
+  _ = player.press("{down}\r")
+  player.session.resize((80, 24))
+  expect player.press("").contains("Which job did") and player.highlighted() == card
 }
 
 // Answers the three questions by keys at random, beside a model of what each key should do. Returns
