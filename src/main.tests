@@ -76,6 +76,18 @@ test "however you leave between the last count and locking your bets, that fortu
   expect not Stdout.out.contains("hoped for")
 }
 
+test "with Caps Lock on, going home from the second game prints the first one's fortune" {
+  run_as_written()
+  Env.arguments = ["--seed", "21"]
+  Env.trusts_arguments = true
+  Stdin.after(1s, "\r111" + "\x1b[C\r      ".repeat(4) + "443LLN111QNQY")
+  Stdin.after(2s, "\x03")  // This only ends a program that didn't quit.
+  expect main() == 0
+
+  (_, some(printed)) = Stdout.out.cut_bytes(leave_screen) else panic("the screen wasn't closed")
+  expect Card.all.filter(card => printed.contains(card.title)) == [:pirate, :submarine, :goose]
+}
+
 test "a game that's abandoned prints no fortune" {
   run_as_written()
   Stdin.after(1s, "\r1113\r")

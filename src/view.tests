@@ -10,6 +10,7 @@ const right = "\x1b[C"
 const left = "\x1b[D"
 const escape = "\x1b"
 const backspace = "\x7f"
+const ctrl_h = "\x08"
 
 type Player { state: App, session: ui.Session }
 
@@ -1025,4 +1026,34 @@ test "a hope or a bet is only ever a card that you chose by its number, or by an
     expect player.round().outcome()?.your_bets.cards() == bets
     _ = player.press("\rn")
   }
+}
+
+test "with Caps Lock on, you can look back, deal again, keep playing and go home" {
+  var player = Player.new(21)
+  last_screen = player.play_game("443")
+  expect player.press("L").contains("Count 12 of 12") and player.press("L") == last_screen
+  expect player.press("N").contains("Which job do you")
+
+  screen = player.press("111")
+  expect player.press("Q").contains("Go home") and player.press("N") == screen
+  expect not player.session.has_quit()
+  _ = player.press("QY")
+  expect player.session.has_quit()
+}
+
+test "Q quits in a window that's too small" {
+  var player = Player.at_opening_rules(21, (40, 10))
+  expect player.press("").contains("The circle needs")
+  _ = player.press("Q")
+  expect player.session.has_quit()
+}
+
+test "Ctrl-H takes back a hope or a bet, until the pet is chosen" {
+  var player = Player.new(21)
+  _ = player.play_counts(hopes: "1{ctrl_h}455")
+  expect player.round().game.your_hopes == Future { job: :wizard, home: :caravan, pet: :cat }
+
+  last_screen = player.press("5{ctrl_h}443")
+  expect player.round().outcome()?.your_bets == Future { job: :wizard, home: :igloo, pet: :goose }
+  expect player.press(ctrl_h) == last_screen
 }
