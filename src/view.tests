@@ -1057,3 +1057,36 @@ test "Ctrl-H takes back a hope or a bet, until the pet is chosen" {
   expect player.round().outcome()?.your_bets == Future { job: :wizard, home: :igloo, pet: :goose }
   expect player.press(ctrl_h) == last_screen
 }
+
+test "on every screen, a capital does what its small letter does, and Ctrl-H what Backspace does" {
+  counts = "111" + "{right}\r      ".repeat(4)
+  to_scene = each(
+    "",
+    "1{down}",
+    "111",
+    "111{right}",
+    "111{right}\r",
+    "111{right}\r ",
+    "111{right}\r  ",
+    "{counts}4{down}",
+    "{counts}443",
+  )
+
+  var player = Player.new(21)
+  _ = player.press(to_scene + each("", "?", "l", "l?", "q"))
+  player.session.resize(each((80, 24), (40, 10)))
+  _ = player.press("")
+
+  letters = "abcdefghijklmnopqrstuvwxyz".char_list().map(letter => "{letter}")
+  for key in letters + [backspace] {
+    var one = copy player, other = copy player
+    _ = one.press(key)
+    _ = other.press(if key == backspace { ctrl_h } else { key.upper_ascii() })
+    expect other.session.has_quit() == one.session.has_quit()
+
+    // A small window would hide what the key did.
+    one.session.resize((80, 24))
+    other.session.resize((80, 24))
+    expect other.frame().runs() == one.frame().runs()
+  }
+}
