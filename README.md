@@ -38,7 +38,7 @@ It needs a terminal of at least 80 columns and 24 rows.
 |-|-|
 | 1 to 5 | Chooses a hope or a bet at once |
 | Arrows, then Enter | Highlights a hope or a bet, and then chooses it. Each question opens with no card highlighted, and until one is, Enter does nothing. ↓ or → starts at the first card, and ↑ or ← at the last |
-| Backspace | Takes back the last hope or bet, until the pet is chosen |
+| Backspace or Ctrl-H | Takes back the last hope or bet, until the pet is chosen |
 | 1 to 6 | Picks a spare phrase to add, a line to remove, or one of each to swap |
 | ← → | Finds a move that lands on the next card in reach |
 | ↓ | Finds another move that lands on the same card |
@@ -47,7 +47,9 @@ It needs a terminal of at least 80 columns and 24 rows.
 | l | Looks back, in play, while betting or at the ending. Then ← → step through the counts, ↑ ↓ through the same player's, and l or Esc returns |
 | n | Starts a new game, after a fortune |
 | ? | Shows the rules, whose two pages ← → turn |
-| q | Quits, and prints the fortune of each game that reached its last count |
+| q | Quits, and prints the fortune of each game that reached its last count. In the middle of a game it asks first, and y goes home, while n or Esc keeps playing |
+
+A capital does what its small letter does, so Caps Lock makes no difference.
 
 ## What's proved
 The numbers are those of the rules in NOTES.md. Where a rule says that something is shown, the proof is that the right cards and names reach the code that draws them. How they're drawn is only tested. The proofs don't rule out a crash, except where rule 3 says so.
@@ -81,4 +83,4 @@ As well as what's named above:
 
 ## What's checked in other ways
 - As you finish choosing your hopes or your bets, the program checks that they're a job, a home and a pet.
-- The limits in package.stet let only a round play a turn, ask a child for a move or reveal the children's hopes, and keep the screens from working out guesses of their own. The build checks those.
+- The limits in package.stet let only a round play a turn, ask a child for a move or reveal the children's hopes, and keep the screens from working out guesses of their own. They also let a screen read keys only through the code that accepts capitals and Ctrl-H. The build checks those.

@@ -6,6 +6,7 @@ import ./board
 import ./chatter
 import ./ending
 import ./game { you }
+import ./keys { is_pressed }
 import ./paint { page_height, page_width }
 import ./picker { Step }
 import ./playground { seat_count }
@@ -31,7 +32,7 @@ pub fn show(edit state: App) {
   })
 
   // Q is just below the keys that pick phrases, so one slip mustn't lose a game.
-  if ui.is_pressed(:char('q')) {
+  if is_pressed(:char('q')) {
     if state.is_mid_game() { state.is_leaving = true } else { ui.quit() }
   }
 
@@ -40,8 +41,8 @@ pub fn show(edit state: App) {
 
 fn ask_before_leaving(edit state: App) {
   ui.dialog("leave", "Go home before your fortune is told?", () => {
-    if ui.is_pressed(:char('y'), help: "go home") { ui.quit() }
-    if ui.is_pressed(:char('n'), help: "keep playing") or ui.is_pressed(:escape) {
+    if is_pressed(:char('y'), help: "go home") { ui.quit() }
+    if is_pressed(:char('n'), help: "keep playing") or is_pressed(:escape) {
       state.is_leaving = false
     }
 
@@ -157,14 +158,14 @@ fn handle_events(edit state: App) {
     state.has_same_games(old state)
   }
 
-  if ui.is_pressed(:char('?')) {
+  if is_pressed(:char('?')) {
     state.open_rules = if state.open_rules is none { :playing } else { none }
   }
 
   if state.open_rules is not none {
-    if ui.is_pressed(:left) { state.open_rules = :playing }
-    if ui.is_pressed(:right) { state.open_rules = :watching }
-    if ui.is_pressed(:enter) or ui.is_pressed(:char(' ')) or ui.is_pressed(:escape) {
+    if is_pressed(:left) { state.open_rules = :playing }
+    if is_pressed(:right) { state.open_rules = :watching }
+    if is_pressed(:enter) or is_pressed(:char(' ')) or is_pressed(:escape) {
       state.open_rules = none
     }
 
@@ -172,13 +173,13 @@ fn handle_events(edit state: App) {
   }
 
   if state.recalled_count is some(number) { return handle_recap(edit state, number) }
-  if ui.is_pressed(:char('l')) { return state.look_back(state.counts_finished()) }
+  if is_pressed(:char('l')) { return state.look_back(state.counts_finished()) }
 
   match edit state.scene {
     :wishing(wished) => if pressed_step() is some(step) and wished.choose(step) is some(hopes) {
       state.start_game(hopes)
     }
-    :playing(current) if current.stage is :over(_) => if ui.is_pressed(:char('n')) {
+    :playing(current) if current.stage is :over(_) => if is_pressed(:char('n')) {
       state.deal_again()
     }
     :playing(current) if current.stage is :betting(_) => if pressed_step() is some(step) {
@@ -189,37 +190,37 @@ fn handle_events(edit state: App) {
 }
 
 fn handle_recap(edit state: App, number: Size) {
-  if ui.is_pressed(:left) { state.look_back(number - 1) }
-  if ui.is_pressed(:right) { state.look_back(number + 1) }
-  if ui.is_pressed(:up) { state.look_back(number - seat_count) }
-  if ui.is_pressed(:down) { state.look_back(number + seat_count) }
-  if ui.is_pressed(:char('l')) or ui.is_pressed(:escape) { state.stop_looking_back() }
+  if is_pressed(:left) { state.look_back(number - 1) }
+  if is_pressed(:right) { state.look_back(number + 1) }
+  if is_pressed(:up) { state.look_back(number - seat_count) }
+  if is_pressed(:down) { state.look_back(number + seat_count) }
+  if is_pressed(:char('l')) or is_pressed(:escape) { state.stop_looking_back() }
 }
 
 fn pressed_number() -> Int? {
   var pressed: Int? = none
   for digit in "123456".chars {
-    if ui.is_pressed(:char(digit)) { pressed = Int(digit) - Int('0') }
+    if is_pressed(:char(digit)) { pressed = Int(digit) - Int('0') }
   }
 
   pressed
 }
 
 fn pressed_step() -> Step? {
-  if ui.is_pressed(:up) or ui.is_pressed(:left) { return :move_cursor(-1) }
-  if ui.is_pressed(:down) or ui.is_pressed(:right) { return :move_cursor(1) }
-  if ui.is_pressed(:backspace) { return :go_back }
-  if ui.is_pressed(:enter) { return :pick_at_cursor }
+  if is_pressed(:up) or is_pressed(:left) { return :move_cursor(-1) }
+  if is_pressed(:down) or is_pressed(:right) { return :move_cursor(1) }
+  if is_pressed(:backspace) { return :go_back }
+  if is_pressed(:enter) { return :pick_at_cursor }
   :pick(try pressed_number())
 }
 
 fn handle_round(edit current: Round) {
   if pressed_number() is some(number) { current.pick(number) }
-  if ui.is_pressed(:right) { current.aim(:clockwise) }
-  if ui.is_pressed(:left) { current.aim(:anticlockwise) }
-  if ui.is_pressed(:down) or ui.is_pressed(:up) { current.try_another_way() }
-  if ui.is_pressed(:enter) { current.confirm() }
-  if ui.is_pressed(:char(' ')) { current.skip() }
+  if is_pressed(:right) { current.aim(:clockwise) }
+  if is_pressed(:left) { current.aim(:anticlockwise) }
+  if is_pressed(:down) or is_pressed(:up) { current.try_another_way() }
+  if is_pressed(:enter) { current.confirm() }
+  if is_pressed(:char(' ')) { current.skip() }
 
   // Each beat needs a timer of its own, and a timer is known by its name.
   beat = if current.stage is :chanting(_, beats_said) { "{beats_said}" } else { "over" }

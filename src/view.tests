@@ -377,8 +377,8 @@ test "whatever you press, and whenever, each game reaches its fortune without a 
   var player = Player.new(seed), rng = random.new(seed), steps = 0
   while player.state.outcomes().size < 2 {
     events = player.session.active_events().filter(event => match event {
-      :key(:char('q'), _) => player.state.is_mid_game()
-      :key(:char('y'), _) => false
+      :key(:char('q' | 'Q'), _) => player.state.is_mid_game()
+      :key(:char('y' | 'Y'), _) => false
       else => true
     })
 
