@@ -606,6 +606,20 @@ test "your watcher earns an extra star for naming all three of your hopes" {
   expect screen.contains("Mina wins!")
 }
 
+test "as you choose your hopes, you're warned of your watcher's extra star as well as a tie" {
+  var player = Player.new(21)
+  for hope in ["4", "5", "5"] {
+    [line] = player.press("").lines().filter(line => line.contains("◉")) else panic("it's one line")
+    expect ["Your watcher", "Mina", " tie", "an extra star"].all(words => line.contains(words))
+    _ = player.press(hope)
+  }
+
+  _ = player.play_counts(hopes: "")
+  expect player.press("443").contains("Mina wins!")
+  outcome = player.round().outcome() else panic("the game is over")
+  expect [0, 1, 2].map(seat => outcome.has_extra_star(seat)) == [true, true, false]
+}
+
 test "the child that you watch earns an extra star for naming all three of your watcher's hopes" {
   var player = Player.new(24)
   screen = player.play_game("112")
