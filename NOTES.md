@@ -31,7 +31,7 @@
 - A child names a guess only when one card of a kind is clearly the likeliest.
 - The children guess at each other's hopes too, and on your turn one may whisper a guess about the other.
 - Your watcher is the child who plays just after you in the first, third, fifth and so on of the games since the program started, and the other child in the rest, whoever goes first. You watch the child who isn't watching you, and that child watches your watcher.
-- You're told who's watching you, and whom you're watching, while you choose your hopes and in play, and not by color alone. The ending says who watched whom.
+- You're told who's watching you, and whom you're watching, while you choose your hopes and in play, and not by color alone. As you choose, you're also told that your watcher's final guesses both count in a tie and can earn them an extra star. The ending says who watched whom.
 - The child who isn't watching you still guesses at your hopes, shows those guesses, taunts you and goes after your cards.
 - After the last count's result, you bet on the job, home and pet of the child that you watch, with the cards and keys that chose your hopes. Choosing the pet locks all three, and nothing else gets you past them.
 - Backspace on the question about the job has no choice to take back, and just clears the highlight.

@@ -511,8 +511,9 @@ test "who watches whom is the same while you choose, during play, as you bet and
 
   var player = Player.at_game(u64(seed), number)
   for _ in 0..3 {
-    expect player.press("")
-      .contains("◉ Your watcher is {watcher}, whose final guesses count in a tie.")
+    expect player.press("").contains(
+      "◉ Your watcher {watcher}'s final guesses break ties and can earn them an extra star."
+    )
     expect player.press("").contains("You're watching {watched}")
     _ = player.press("1")
   }

@@ -64,8 +64,8 @@ pub fn Wish.draw(self, edit page: Frame, playmates: Playmates) {
 
 fn draw_watchers(edit page: Frame, watcher: Child, watched: Child) {
   paint.centered(edit page, 21, [
-    run("◉ Your watcher is {watcher.title}", paint.strong),
-    run(", whose final guesses count in a tie."),
+    run("◉ Your watcher {watcher.title}'s", paint.strong),
+    run(" final guesses break ties and can earn them an extra star."),
   ])
   paint.centered(edit page, 22, [
     run("You're watching {watched.title}", paint.strong),
