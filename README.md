@@ -74,12 +74,10 @@ As well as what's named above:
 - Which guesses a child makes, whispers or taunts with, and that the children guess well and can be bluffed, over hundreds of simulated games.
 - That the children hope, move and guess the same whichever of them is watching you.
 - What each key does, including which card or phrase a number picks, and the timers.
+- A preview's ! marks and its warning as they appear on the screen, for every move on each of your turns in 24 games, against a model that counts by hand.
 - How the circle is drawn: the order of the cards, which are crossed out, which are labelled "in reach" on your turn, that a card that's out has no ♥, and that none of ♥, ◆ and ! hides another.
 - The wording and layout of each screen. That includes each count's result, the mark on your watcher's row, the count's number and the line of hopes as you look back, and all that the ending says, with its tally of wins.
 - Showing and printing the fortune.
-
-## What's neither proved nor tested
-- That a preview's ! marks and its warning about your hopes are for the cards that the next child could really reach. Only the warning's wording is tested.
 
 ## What's checked in other ways
 - As you finish choosing your hopes or your bets, the program checks that they're a job, a home and a pet.
