@@ -67,6 +67,7 @@ The numbers are those of the rules in NOTES.md. Where a rule says that something
 11. **Your bets.** You bet after the last count, on the cards that were dealt, and the game isn't scored until you have. Choosing the pet locks it with the job and the home that you'd picked. Those three never change, and are the ones scored.
 12. **Looking back.** A count is shown with its own player and move, and with the rhyme and the circle just as it left them. The cards marked ! are exactly those that the next move could knock out. The cards marked ◆ are those that the player could have knocked out, apart from the one that's shown as going out. That it's the right one is only tested. Looking back changes nothing in this game, an earlier one or a later deal.
 13. **What a count was played for.** A count is shown with the hopes that its own player played for in this game, and only those get a ♥. Yours are always shown, and a child's exactly when your bets are locked. Each is called gone, safe, in reach or sheltered, just as that count left it.
+16. **The preview's warning.** A preview marks with ! exactly the cards that the next child could knock out after your move, and nothing else on the board gets that mark. If any are your hopes, the warning is given just those to name, and otherwise it's given none. Putting them into words is only tested.
 
 ## What's only tested
 As well as what's named above:

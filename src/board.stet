@@ -50,6 +50,21 @@ pub fn draw(edit page: Frame, seen: Sight, hopes: Future) {
     }
   }
 
+  // Only a preview has ! marks. They and its warning are for what's in reach after that move.
+  claim before ring.draw(_, _, _, marks) {
+    if seen.proposal() is some(move) {
+      marks.threatened == position.after(move).reach()
+    } else {
+      marks.threatened.is_empty()
+    }
+  }
+
+  claim before draw_news(_, _, detail) {
+    if seen.proposal() is some(move) {
+      detail == warning(seen, hopes, position.after(move).reach())
+    }
+  }
+
   match seen.stage {
     :choosing(_) if seen.proposal() is some(move) => draw_proposal(edit page, seen, hopes, move)
     :choosing(selection) => draw_prompt(edit page, seen, hopes, selection)
@@ -117,13 +132,30 @@ fn draw_proposal(edit page: Frame, seen: Sight, hopes: Future, move: Move) {
 
 // Says which of your hopes the next child could knock out.
 fn warning(seen: Sight, hopes: Future, threatened: [Card]) -> List<Run> {
+  // It tells you to mind each hope that's threatened, and no other card.
+  claim if hopes.cards().any(hope => threatened.has(hope)) {
+    result.last() is some(words) and mind_your returned words
+  } else {
+    mind_your never called
+  }
+
+  claim before mind_your(named) {
+    every card: Card {
+      named.has(card) == (hopes.has(card) and threatened.has(card))
+    }
+  }
+
   if threatened.is_empty() { return [run("It's the last count of the game.")] }
   child = seen.names()[seat_after(you)]
   at_risk = hopes.cards().filter(card => threatened.has(card))
   reach = [run("Then {child} can reach each "), run("!", paint.danger)]
   if at_risk.is_empty() { return reach + [run(" card, but none of your hopes.")] }
+  reach + [run(" card. "), mind_your(at_risk)]
+}
+
+fn mind_your(at_risk: [Card]) -> Run {
   titles = at_risk.map(card => card.title).join(", ")
-  reach + [run(" card. "), run("Mind your {titles}!", paint.danger)]
+  run("Mind your {titles}!", paint.danger)
 }
 
 fn draw_chant(edit page: Frame, seen: Sight, hopes: Future, move: Move, beats_said: Size) {
