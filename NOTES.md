@@ -18,8 +18,8 @@
 12. Looking back shows each count as it really happened, and changes nothing in the game.
 13. Any hope that's shown with a count is one that its player played for in this game, and is described as that count really left it.
 14. A hope or a bet is only ever a card whose number I pressed, or that I highlighted with an arrow before I pressed Enter.
-15. A capital does what its small letter does, and Ctrl-H does what Backspace does.
-16. A preview marks with ! exactly the cards that the next child could knock out after my move, and its warning names exactly those that are my hopes.
+15. A preview marks with ! exactly the cards that the next child could knock out after my move, and its warning names exactly those that are my hopes.
+16. A capital does what its small letter does, and Ctrl-H does what Backspace does.
 
 ## Other rules
 - There are three players and fifteen cards, five of each kind.

@@ -67,7 +67,8 @@ The numbers are those of the rules in NOTES.md. Where a rule says that something
 11. **Your bets.** You bet after the last count, on the cards that were dealt, and the game isn't scored until you have. Choosing the pet locks it with the job and the home that you'd picked. Those three never change, and are the ones scored.
 12. **Looking back.** A count is shown with its own player and move, and with the rhyme and the circle just as it left them. The cards marked ! are exactly those that the next move could knock out. The cards marked ◆ are those that the player could have knocked out, apart from the one that's shown as going out. That it's the right one is only tested. Looking back changes nothing in this game, an earlier one or a later deal.
 13. **What a count was played for.** A count is shown with the hopes that its own player played for in this game, and only those get a ♥. Yours are always shown, and a child's exactly when your bets are locked. Each is called gone, safe, in reach or sheltered, just as that count left it.
-16. **The preview's warning.** A preview marks with ! exactly the cards that the next child could knock out after your move, and nothing else on the board gets that mark. If any are your hopes, the warning is given just those to name, and otherwise it's given none. Putting them into words is only tested.
+14. **Choosing a card.** Each question about a hope or a bet opens with no card highlighted, even one that you go back to, and only moving the highlight lights one. A card is chosen only by its number, or by confirming while it's highlighted. Which keys do those things is only tested, and so are where an arrow puts the highlight and how it's drawn.
+15. **The preview's warning.** A preview marks with ! exactly the cards that the next child could knock out after your move, and nothing else on the board gets that mark. If any are your hopes, the warning is given just those to name, and otherwise it's given none. Putting them into words is only tested.
 
 ## What's only tested
 As well as what's named above:
@@ -75,6 +76,7 @@ As well as what's named above:
 - Which guesses a child makes, whispers or taunts with, and that the children guess well and can be bluffed, over hundreds of simulated games.
 - That the children hope, move and guess the same whichever of them is watching you.
 - What each key does, including which card or phrase a number picks, and the timers.
+- That a capital does what its small letter does, and Ctrl-H what Backspace does (rule 16), for every letter on each screen.
 - A preview's ! marks and its warning as they appear on the screen, for every move on each of your turns in 24 games, against a model that counts by hand.
 - How the circle is drawn: the order of the cards, which are crossed out, which are labelled "in reach" on your turn, that a card that's out has no ♥, and that none of ♥, ◆ and ! hides another.
 - The wording and layout of each screen. That includes each count's result, the mark on your watcher's row, the count's number and the line of hopes as you look back, and all that the ending says, with its tally of wins.

@@ -15,6 +15,8 @@ pub type Picker {
   claim @picked.size < Kind.all.size
   claim every at, card in @picked { card.kind == Kind.all[at] and @dealt.has(card) }
   claim every method { @dealt == old @dealt }
+  // The cursor is always on one of the cards on offer.
+  claim if @cursor is some(at) { at < cards.of_kind(@dealt, Kind.all[@picked.size]).size }
 
 pub fn Picker.new(dealt: [Card]) -> Picker { Picker { dealt } }
 
@@ -35,6 +37,24 @@ pub fn Picker.apply(edit self, step: Step) -> Future? {
     result is some(future) and future.cards() == old @picked + [card]
   } else {
     result is none
+  }
+
+  // A job or a home is picked in the same way, and in no other.
+  claim if chosen is some(card) and card.kind is not :pet {
+    @picked == old @picked + [card]
+  } else if step is :go_back {
+    @picked == (old @picked)[..max((old @picked).size - 1, 0)]
+  } else {
+    @picked == old @picked
+  }
+
+  // Only an arrow highlights a card. Going on to a question, or back to one, leaves none.
+  claim if @picked != old @picked or step is :go_back {
+    @cursor is none
+  } else if step is :move_cursor(_) {
+    @cursor is not none
+  } else {
+    @cursor == old @cursor
   }
 
   match step {

@@ -50,6 +50,12 @@ pub type Round {
       (old self).proposal() == move
     }
   }
+  // The bets open with nothing picked or highlighted, whichever key or timer opens them.
+  claim every method {
+    if old @stage is not :betting(_) and @stage is :betting(bets) {
+      bets.picked.is_empty() and bets.card_at_cursor() is none
+    }
+  }
   // The only way to the ending is through your bets, with the job and the home that you'd picked.
   claim every method {
     if old @stage is not :over(_) and @stage is :over(locked) {

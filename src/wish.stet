@@ -14,6 +14,9 @@ pub type Wish { pub readonly ground: Playground, hopes: Picker }
   claim every method { @ground == old @ground }
 
 pub fn Wish.new(take ground: Playground) -> Wish {
+  // The first question opens with nothing picked or highlighted.
+  claim result.hopes.picked.is_empty() and result.hopes.card_at_cursor() is none
+
   Wish { hopes: Picker.new(ground.dealt), ground }
 }
 
