@@ -1,7 +1,7 @@
 # Notes
 
 ## Open questions
-- Should looking back show a child's hopes before your bets are locked? The ticket "Show what each count was played for" asks for the hopes of each count's player, and makes no exception. But you can look back in play and as you bet, where that would break rule 7 and give away the answers to your bets. The ticket doesn't name that rule, and its cases only show a child's hopes at the ending, so rule 7 is kept.
+None.
 
 ## Rules that must always hold
 1. A phrase always has the same number of beats, and the card under the rhyme's last beat is the one that goes out.
@@ -10,7 +10,7 @@
 4. A turn adds, removes or swaps one phrase, and changes the rhyme's length or direction. No phrase is ever lost, and there's always a move to make.
 5. The children can't peek. They guess my hopes only from the counts that I chose, and nothing that they do or say depends on my hopes.
 6. The card that I'm shown before I count is the card that goes out.
-7. The children's hopes stay secret until my bets are locked and the fortune is told. Until then, nothing on the screen depends on them, except through their moves.
+7. The children's hopes stay secret until my bets are locked and the fortune is told. Until then, nothing on the screen depends on them, except through their moves, even when I look back.
 8. Each player is scored on the hopes that they played for.
 9. Every player watches exactly one other, and is watched by exactly one. Their secrets are judged by that watcher's guesses, and nobody else's guesses count against them.
 10. The watcher that I'm shown as I choose my hopes is the one whose guesses I'm scored by, and the child that I'm told I watch is the one whom my bets are scored against.

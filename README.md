@@ -28,7 +28,7 @@ To work them out, press l and **look back** at this game's counts while the game
 Looking back also shows **what each count was played for**. A ♥ marks each of that player's hopes that's still standing, and a line names all three, each with the first of these that was true just after the count: **gone** if it's out, **safe** if it's the last of its kind, **in reach** if the next player could knock it out, or else **sheltered**. Your own counts always show your hopes. A child's stay secret until your bets are locked, so look back from the ending to see those.
 
 ## Playing
-It needs a terminal of at least 80 columns and 24 rows.
+It needs a terminal to draw on, of at least 80 columns and 24 rows. So it refuses to start if its output is sent to a file or a pipe.
 
     stet build
     tmp/main             # a new deal each time

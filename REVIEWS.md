@@ -1,5 +1,7 @@
 # Reviews
 
+The owner has settled all six of the questions below, and a preview's marks and warning are now checked. README.md and NOTES.md say what holds today.
+
 ## 2027-01-08, at dc057f0
 
 **No bug found.**
