@@ -1,5 +1,5 @@
 import extra/term_ui as ui
-import ./fixtures
+import ./helpers/fixtures
 import ./round { Round }
 
 fn drawn(current: Round) -> Frame {

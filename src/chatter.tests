@@ -1,4 +1,4 @@
-import ./fixtures
+import ./helpers/fixtures
 import ./round { Round }
 
 fn drawn(current: Round) -> Frame {

@@ -1,6 +1,6 @@
 import ./cards { Future }
-import ./fixtures
 import ./gossip { Guess }
+import ./helpers/fixtures
 
 const lucky = Future { job: :spy, home: :igloo, pet: :cat }
 const unlucky = Future { job: :baker, home: :boot, pet: :owl }

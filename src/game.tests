@@ -1,5 +1,5 @@
 import ./children { Child }
-import ./fixtures
+import ./helpers/fixtures
 import ./odds
 
 fn dealt_game(seed: Int) -> Game {

@@ -1,5 +1,5 @@
 import random
-import ./fixtures
+import ./helpers/fixtures
 import ./rhyme { Rhyme }
 
 test "nobody has a guess before the first count" {

@@ -1,6 +1,6 @@
 import math
 import random
-import ./fixtures
+import ./helpers/fixtures
 import ./rhyme { Rhyme }
 
 fn drawn(ground: Playground, marks: Marks = Marks {}) -> Text {

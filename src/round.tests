@@ -1,5 +1,5 @@
-import ./fixtures
 import ./cards
+import ./helpers/fixtures
 
 fn after_picking(numbers: [Int]) -> Round {
   var round = Round.new(fixtures.new_game())

@@ -1,68 +1,11 @@
-// A Session runs the view with no terminal.
 import random
 import ./cards { Card, Future, Kind }
-import ./fixtures
 import ./game { Game }
+import ./helpers/fixtures
+import ./helpers/keystrokes { backspace, ctrl_h, down, escape, left, right, up }
+import ./helpers/player { Player }
+import ./helpers/reading { cards_after, hoped_for, marked }
 import ./rhyme { Phrase }
-
-const up = "\x1b[A"
-const down = "\x1b[B"
-const right = "\x1b[C"
-const left = "\x1b[D"
-const escape = "\x1b"
-const backspace = "\x7f"
-const ctrl_h = "\x08"
-
-type Player { state: App, session: ui.Session }
-
-fn Player.at_opening_rules(seed: u64, size: (Int, Int) = (80, 24)) -> Player {
-  Player { state: App.new(seed), session: ui.Session.new(size) }
-}
-
-// Starts just past the page of rules.
-fn Player.new(seed: u64 = 1) -> Player {
-  var player = Player.at_opening_rules(seed)
-  expect player.press("").contains("Bluff")
-  _ = player.press("\r")
-  player
-}
-
-// Returns the text on the screen after these keys are typed.
-fn Player.press(edit self, keys: Str) -> Text {
-  @session.send_keys(keys)
-  @frame().text()
-}
-
-fn Player.frame(edit self) -> Frame {
-  edit state = @state
-  @session.render((edit provider) => with ui.View = edit provider { show(edit state) })
-}
-
-// Lets the game run by itself until it needs a key.
-fn Player.watch(edit self) -> Text {
-  while @session.next_timeout() is some(pause) {
-    @session.advance(pause)
-    _ = @press("")
-  }
-
-  @press("")
-}
-
-fn Player.round(self) -> Round {
-  :playing(current) = @state.scene else panic("no game is being played")
-  current
-}
-
-// Takes the first move that aiming finds on each turn, and stops where you're asked to bet.
-fn Player.play_counts(edit self, hopes: Str = "111") -> Text {
-  @press(hopes + "      {right}\r".repeat(4) + "      ")
-}
-
-// Returns the ending.
-fn Player.play_game(edit self, bets: Str = "111") -> Text {
-  _ = @play_counts()
-  @press(bets)
-}
 
 test "you choose a job, a home and a pet, and can go back" {
   var player = Player.new()
@@ -326,13 +269,6 @@ test "whichever keys you wish with, the children hope for the same cards and mak
   expect player.state.outcomes()[0].hopes[1..] == other.state.outcomes()[0].hopes[1..]
 }
 
-// Returns the cards that are named after these words, on the same line of the screen.
-fn cards_after(words: Str, screen: Str) -> List<Card> {
-  rest = screen.cut_text(words).1 else return []
-  sentence = rest.cut('\n').0.cut('!').0
-  Card.all.filter(card => sentence.contains(card.title))
-}
-
 test "keys that are mashed during a chant don't change which card goes out" (seed: u16) {
   keys = [
     "1",
@@ -395,28 +331,11 @@ test "whatever you press, and whenever, each game reaches its fortune without a 
   }
 }
 
-// Starts at the wish for this game, counting from 1, having played those before it with these bets.
-fn Player.at_game(seed: u64, number: Int, bets: Str = "111") -> Player {
-  var player = Player.new(seed)
-  for _ in 1..number {
-    _ = player.play_game(bets)
-    _ = player.press("n")
-  }
-
-  player
-}
-
 // Returns this player's stars and secrets, in the game that has just ended.
 fn Player.score(self, name: Str) -> (Size, Size) {
   outcome = @round().outcome() else panic("the game isn't over")
   seat = @round().sight().names().find(name) else panic("{name} isn't playing")
   (outcome.stars(seat), outcome.secrets_kept(seat))
-}
-
-// Returns the rest of this player's row on the ending.
-fn hoped_for(name: Str, screen: Str) -> Text {
-  rest = screen.cut_text("{name} hoped for").1 else panic("{name} has no row")
-  rest.cut('\n').0.words().list().join(" ")
 }
 
 // Returns those of your hopes that this child names now.
@@ -645,17 +564,6 @@ test "the tally goes by each game's own bets" {
   for (name, tally) in [("You", " 2 wins"), ("Mina", " 0 wins"), ("Otis", " 1 win")] {
     expect hoped_for(name, screen).ends_with(tally)
   }
-}
-
-// Returns the cards that have this mark above their titles, or below if `rows_down` is 1.
-fn marked(mark: Char, screen: Str, rows_down: Int = -1) -> Set<Card> {
-  ring = screen.lines()[..paint.news_row].map(line => line.pad_end(page_width))
-  Set.of(Card.all.filter(card => {
-    // The top row has the game's title, which names three cards.
-    row = 1 + (ring[1..].find_where(line => line.contains(card.title)) else return false)
-    middle = ring[row].cut_text(card.title).0.char_count() + card.title.size.ceil_div(2)
-    ring[row + rows_down].char_list()[middle - 5..middle + 5].has(mark)
-  }))
 }
 
 test "you can look back with your bets half picked" {

@@ -1,4 +1,4 @@
-import ./fixtures
+import ./helpers/fixtures
 
 test "whoever watches you, one whole line names them and both things that their guesses do" {
   watcher = each(Child.all)

@@ -1,8 +1,8 @@
 // A game that's laid out by hand, for tests.
-import ./cards { Card, Future }
-import ./game { Game }
-import ./playground { ChildSeat, Playground, Seat }
-import ./rhyme { Rhyme }
+import ../cards { Card, Future }
+import ../game { Game }
+import ../playground { ChildSeat, Playground, Seat }
+import ../rhyme { Rhyme }
 
 const dealt: List<Card> = [
   :tinker,
