@@ -3,6 +3,7 @@ import sockets { FakeSignals }
 import system { FakeEnv, FakeLog, FakeStdin, FakeStdout }
 import unix { FakeTerminal }
 import ./cards { Card }
+import ./helpers/keystrokes { ctrl_c, play_to_bets, play_to_last_result, skip_result }
 
 with Env = FakeEnv.new(),
   Log = FakeLog.new(),
@@ -24,7 +25,7 @@ test "q quits, and the terminal is put back" {
 
 test "Ctrl-C isn't a success" {
   run_as_written()
-  Stdin.after(1s, "\x03")
+  Stdin.after(1s, ctrl_c)
   expect main() == 130
 }
 
@@ -42,8 +43,8 @@ test "it says so if there's no terminal" {
 
 test "a finished game's fortune is printed after the screen has closed" {
   run_as_written()
-  Stdin.after(1s, "\r111" + "\x1b[C\r      ".repeat(4) + "111")
-  Stdin.after(2s, each("q", "nq", "\x03"))
+  Stdin.after(1s, "\r111{play_to_bets}111")
+  Stdin.after(2s, each("q", "nq", ctrl_c))
   _ = main()
   (_, some(printed)) = Stdout.out.cut_bytes(leave_screen) else panic("the screen wasn't closed")
   expect printed.contains("YOUR FORTUNE") and printed.ends_with("╝\n")
@@ -53,15 +54,16 @@ test "however you leave between the last count and locking your bets, that fortu
   run_as_written()
   Env.arguments = ["--seed", "21"]
   Env.trusts_arguments = true
-  to_last_result = "\r111" + "\x1b[C\r      ".repeat(3) + "\x1b[C\r     "
-  Stdin.after(1s, to_last_result + each("", "  nqn", " 44"))
+
+  // You stop at the last result, at the first bet after some stray keys, or with two bets picked.
+  Stdin.after(1s, "\r111{play_to_last_result}" + each("", "{skip_result} nqn", "{skip_result}44"))
   match each(0..3) {
     0 => {
       Stdin.after(2s, "qy")
       expect main() == 0
     }
     1 => {
-      Stdin.after(2s, "\x03")
+      Stdin.after(2s, ctrl_c)
       expect main() == 130
     }
     else => {
@@ -80,8 +82,8 @@ test "with Caps Lock on, going home from the second game prints the first one's 
   run_as_written()
   Env.arguments = ["--seed", "21"]
   Env.trusts_arguments = true
-  Stdin.after(1s, "\r111" + "\x1b[C\r      ".repeat(4) + "443LLN111QNQY")
-  Stdin.after(2s, "\x03")  // This only ends a program that didn't quit.
+  Stdin.after(1s, "\r111{play_to_bets}443LLN111QNQY")
+  Stdin.after(2s, ctrl_c)  // This only ends a program that didn't quit.
   expect main() == 0
 
   (_, some(printed)) = Stdout.out.cut_bytes(leave_screen) else panic("the screen wasn't closed")
@@ -117,7 +119,7 @@ test "each fortune that's printed names its game's survivors, and a seed repeats
   run_as_written()
   Env.arguments = ["--seed", "7"]
   Env.trusts_arguments = true
-  one_game = "111" + "      \x1b[C\r".repeat(4) + "      111"
+  one_game = "111{play_to_bets}111"
   Stdin.after(1s, "\r{one_game}n{one_game}q")
   expect main() == 0
 

@@ -2,7 +2,10 @@ import random
 import ./cards { Card, Future, Kind }
 import ./game { Game }
 import ./helpers/fixtures
-import ./helpers/keystrokes { backspace, ctrl_h, down, escape, left, right, up }
+import ./helpers/keystrokes {
+  backspace, ctrl_h, down, escape, first_move, left, play_to_bets, play_to_last_result, play_turn,
+  right, skip_chant, skip_children, skip_count, skip_result, up,
+}
 import ./helpers/player { Player }
 import ./helpers/reading { cards_after, hoped_for, marked }
 import ./rhyme { Phrase }
@@ -109,7 +112,7 @@ test "the fortune names the survivors, and the next game starts with the next pl
     _ = player.press("111")
     for _ in 0..4 {
       expect player.watch().contains("Your turn")
-      expect not player.press("n{right}\r").contains("hoped for")
+      expect not player.press("n{first_move}").contains("hoped for")
     }
 
     expect player.watch().contains("Which job did")
@@ -151,10 +154,10 @@ test "whatever keys you mash, the card that you were shown is the one that goes 
     promise =
       shown.lines().first_where(line => line.contains("knocks out")) else panic("it's there")
     before = player.round().position().circle.standing
-    _ = player.press("\r ")
+    _ = player.press("\r{skip_chant}")
     after = player.round().position().circle.standing
     for card in before { expect after.has(card) == not promise.contains(card.title) }
-    _ = player.press("     ")
+    _ = player.press(skip_result + skip_children)
   }
 
   expect player.press("111").contains("YOUR FORTUNE")
@@ -258,7 +261,7 @@ test "after the same counts, the children say and do the same whatever you hope 
 }
 
 test "whichever keys you wish with, the children hope for the same cards and make the same moves" {
-  counts = "{right}\r      ".repeat(4) + "111"
+  counts = "{play_to_bets}111"
   var player = Player.new(), other = Player.new()
   _ = player.press("111{counts}")
   _ = other.press(each("234", "{down}\r{up}\r{up}\r", "5{backspace}43{down}\r") + counts)
@@ -303,7 +306,7 @@ test "keys that are mashed during a chant don't change which card goes out" (see
     after = player.round().position().circle.standing
     expect shown.size == 1 and before.filter(card => not after.has(card)) == shown
     expect cards_after("Out goes", screen) == shown
-    _ = player.press("     ")
+    _ = player.press(skip_result + skip_children)
   }
 
   expect player.press("111").contains("YOUR FORTUNE")
@@ -367,7 +370,7 @@ test "a hope that your watcher names and then drops is a secret" {
   var player = Player.at_game(24, 1), named = Set<Card>()
   _ = player.press("111")
   for _ in 0..4 {
-    _ = player.press("{right}\r      ")
+    _ = player.press(play_turn)
     named.extend(player.named_by("Otis"))
   }
 
@@ -638,7 +641,7 @@ test "looking back keeps a chant on its beat, and a move picked" {
   expect cards_after("knocks out", preview) == [:snail] and preview.contains("l look back")
   expect player.press("l").contains("Count 3 of 3") and player.press(left).contains("Count 2 of 3")
   expect player.press("l") == preview
-  expect cards_after("Out goes", player.press("\r ")) == [:snail]
+  expect cards_after("Out goes", player.press("\r{skip_chant}")) == [:snail]
 }
 
 test "? and q work as usual while you look back" {
@@ -678,7 +681,7 @@ test "each count looks as it did when it had just finished, with what was in rea
       }
     }
 
-    out = cards_after("Out goes", player.press("\r "))
+    out = cards_after("Out goes", player.press("\r{skip_chant}"))
     screen = player.press("l")
     expect screen.contains("The {out[0].title} went out.") and marked('✗', screen, 1).size == number
     if is_yours {
@@ -687,7 +690,7 @@ test "each count looks as it did when it had just finished, with what was in rea
     }
 
     fresh.push(screen)
-    _ = player.press("l ")
+    _ = player.press("l{skip_result}")
   }
 
   var screen = player.press("l")
@@ -743,7 +746,7 @@ test "from the ending, each count shows its player's hopes, and how it left them
 
 test "in play, your own counts show your hopes" {
   var player = Player.new(21)
-  result = player.press("111{right}\r      {right}\r ")
+  result = player.press("111{play_turn}{first_move}{skip_chant}")
   expect cards_after("Out goes", result) == [:snail]
 
   fourth = player.press("l")
@@ -761,7 +764,7 @@ test "in play, your own counts show your hopes" {
 test "with other hopes, the same counts show those instead" {
   var player = Player.new(21)
   hopes = Set.of([Card.wizard, :caravan, :cat])
-  fourth = player.press("455{right}\r      {right}\r l")
+  fourth = player.press("455{play_turn}{first_move}{skip_chant}l")
   expect fourth.contains("Count 4 of 4") and fourth.contains("The Snail went out.")
   expect hopes_line(fourth) == "♥ Your hopes: Wizard sheltered, Caravan sheltered, Cat sheltered"
 
@@ -802,7 +805,7 @@ test "a child's counts show no hopes until your bets are locked, even after an e
 
     _ = player.press(
       "l" + match current.stage {
-        :choosing(_) => "{right}\r"
+        :choosing(_) => first_move
         :betting(_) => "1"
         else => " "
       }
@@ -861,7 +864,7 @@ test "holding Enter to close the opening rules chooses no hope" {
 test "holding or tapping Enter as the bets open chooses no bet" {
   between_presses = each(30ms, 200ms)
   var player = Player.new(21)
-  var screen = player.press("111" + "      {right}\r".repeat(4) + "     ")
+  var screen = player.press("111{play_to_last_result}")
   expect screen.contains("Out goes") and player.round().game.is_over()
   for _ in 0..100 {
     player.session.advance(between_presses)
@@ -983,17 +986,16 @@ test "Ctrl-H takes back a hope or a bet, until the pet is chosen" {
 }
 
 test "on every screen, a capital does what its small letter does, and Ctrl-H what Backspace does" {
-  counts = "111" + "{right}\r      ".repeat(4)
   to_scene = each(
     "",
     "1{down}",
     "111",
     "111{right}",
-    "111{right}\r",
-    "111{right}\r ",
-    "111{right}\r  ",
-    "{counts}4{down}",
-    "{counts}443",
+    "111{first_move}",
+    "111{first_move}{skip_chant}",
+    "111{first_move}{skip_count}",
+    "111{play_to_bets}4{down}",
+    "111{play_to_bets}443",
   )
 
   var player = Player.new(21)
@@ -1104,10 +1106,10 @@ test "every preview marks just what the next child could knock out, and warns of
 ) {
   var player = Player.new(seed), rng = random.new(seed)
   for _ in 0..3 {
-    _ = player.press(List.filled_by(3, _ => "{1 + rng.below(5)}").join("") + "      ")
+    _ = player.press(List.filled_by(3, _ => "{1 + rng.below(5)}").join("") + skip_children)
     for _ in 0..4 {
       moves = player.check_previews()
-      _ = player.press("{moves[rng.below(moves.size)]}\r      ")
+      _ = player.press("{moves[rng.below(moves.size)]}\r{skip_count}{skip_children}")
     }
 
     expect player.press("111n").contains("Which job do you")

@@ -34,8 +34,10 @@ fn main() {
   terminal.add("111".bytes)
   wait_for(terminal, edit screen, "Your turn")
 
-  // Aim, count, and hurry through all three players' chants.
-  for _ in 0..4 { terminal.add("\x1b[C\r      ".bytes) }
+  // Space hurries through a count in two presses, one for its chant and one for its result.
+  first_move = "\x1b[C\r"  // → and Enter
+  skip_count = " ".repeat(2)
+  for _ in 0..4 { terminal.add((first_move + skip_count.repeat(3)).bytes) }
   wait_for(terminal, edit screen, "Which job did")
   terminal.add("111".bytes)
   wait_for(terminal, edit screen, "YOUR FORTUNE")

@@ -4,7 +4,7 @@ import extra/tui { Frame }
 import ../app { App }
 import ../round { Round }
 import ../view
-import ./keystrokes { right }
+import ./keystrokes { play_to_bets }
 
 pub data Player { state: App, session: ui.Session }
 
@@ -58,9 +58,7 @@ pub fn Player.round(self) -> Round {
 }
 
 // Takes the first move that aiming finds on each turn, and stops where you're asked to bet.
-pub fn Player.play_counts(edit self, hopes: Str = "111") -> Text {
-  @press(hopes + "      {right}\r".repeat(4) + "      ")
-}
+pub fn Player.play_counts(edit self, hopes: Str = "111") -> Text { @press(hopes + play_to_bets) }
 
 // Returns the ending.
 pub fn Player.play_game(edit self, bets: Str = "111") -> Text {
