@@ -4,6 +4,7 @@ import system { FakeEnv, FakeLog, FakeStdin, FakeStdout }
 import unix { FakeTerminal }
 import ./cards { Card }
 import ./helpers/keystrokes { ctrl_c, play_to_bets, play_to_last_result, skip_result }
+import ./helpers/reading { cards_in }
 
 with Env = FakeEnv.new(),
   Log = FakeLog.new(),
@@ -13,6 +14,17 @@ with Env = FakeEnv.new(),
   Terminal = FakeTerminal.new()
 
 const leave_screen = "\x1b[?1049l"
+
+fn set_seed(seed: Str) {
+  Env.arguments = ["--seed", seed]
+  Env.trusts_arguments = true
+}
+
+// Returns what main printed after it closed the screen.
+fn printed() -> Text {
+  (_, some(rest)) = Stdout.out.cut_bytes(leave_screen) else panic("the screen wasn't closed")
+  rest.utf8_lossy()
+}
 
 test "q quits, and the terminal is put back" {
   // If the q were lost, the program would rightly keep running.
@@ -46,14 +58,12 @@ test "a finished game's fortune is printed after the screen has closed" {
   Stdin.after(1s, "\r111{play_to_bets}111")
   Stdin.after(2s, each("q", "nq", ctrl_c))
   _ = main()
-  (_, some(printed)) = Stdout.out.cut_bytes(leave_screen) else panic("the screen wasn't closed")
-  expect printed.contains("YOUR FORTUNE") and printed.ends_with("╝\n")
+  expect printed().contains("YOUR FORTUNE") and printed().ends_with("╝\n")
 }
 
 test "however you leave between the last count and locking your bets, that fortune is printed" {
   run_as_written()
-  Env.arguments = ["--seed", "21"]
-  Env.trusts_arguments = true
+  set_seed("21")
 
   // You stop at the last result, at the first bet after some stray keys, or with two bets picked.
   Stdin.after(1s, "\r111{play_to_last_result}" + each("", "{skip_result} nqn", "{skip_result}44"))
@@ -72,22 +82,19 @@ test "however you leave between the last count and locking your bets, that fortu
     }
   }
 
-  (_, some(printed)) = Stdout.out.cut_bytes(leave_screen) else panic("the screen wasn't closed")
   expect Stdout.out.utf8_lossy().count("YOUR FORTUNE") == 1
-  expect Card.all.filter(card => printed.contains(card.title)) == [:pirate, :submarine, :goose]
+  expect cards_in(printed()) == [:pirate, :submarine, :goose]
   expect not Stdout.out.contains("hoped for")
 }
 
 test "with Caps Lock on, going home from the second game prints the first one's fortune" {
   run_as_written()
-  Env.arguments = ["--seed", "21"]
-  Env.trusts_arguments = true
+  set_seed("21")
   Stdin.after(1s, "\r111{play_to_bets}443LLN111QNQY")
   Stdin.after(2s, ctrl_c)  // This only ends a program that didn't quit.
   expect main() == 0
 
-  (_, some(printed)) = Stdout.out.cut_bytes(leave_screen) else panic("the screen wasn't closed")
-  expect Card.all.filter(card => printed.contains(card.title)) == [:pirate, :submarine, :goose]
+  expect cards_in(printed()) == [:pirate, :submarine, :goose]
 }
 
 test "a game that's abandoned prints no fortune" {
@@ -117,17 +124,13 @@ fn survivors(edit app: App) -> Set<Card> {
 
 test "each fortune that's printed names its game's survivors, and a seed repeats them" {
   run_as_written()
-  Env.arguments = ["--seed", "7"]
-  Env.trusts_arguments = true
+  set_seed("7")
   one_game = "111{play_to_bets}111"
   Stdin.after(1s, "\r{one_game}n{one_game}q")
   expect main() == 0
 
-  (_, some(printed)) = Stdout.out.cut_bytes(leave_screen) else panic("the screen wasn't closed")
-  slips = printed.utf8_lossy().split_text("YOUR FORTUNE").map(paper => "{paper}")
+  slips = printed().split_text("YOUR FORTUNE").map(paper => "{paper}")
   var app = App.new(7)
   expect slips.size == 3
-  for paper in slips[1..] {
-    expect Set.of(Card.all.filter(card => paper.contains(card.title))) == survivors(edit app)
-  }
+  for paper in slips[1..] { expect Set.of(cards_in(paper)) == survivors(edit app) }
 }

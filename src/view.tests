@@ -7,7 +7,7 @@ import ./helpers/keystrokes {
   right, skip_chant, skip_children, skip_count, skip_result, up,
 }
 import ./helpers/player { Player }
-import ./helpers/reading { cards_after, hoped_for, marked }
+import ./helpers/reading { cards_after, cards_in, hoped_for, marked }
 import ./rhyme { Phrase }
 
 test "you choose a job, a home and a pet, and can go back" {
@@ -822,7 +822,7 @@ test "in any deal, the line of hopes agrees with the circle above it and with th
   for _ in 0..12 {
     name = "{screen.lines()[paint.news_row].trim().cut(' ').0}"
     row = hoped_for(name, last_screen)
-    hopes = Card.all.filter(card => row.contains(card.title))
+    hopes = cards_in(row)
     out = marked('✗', screen, 1)
     fates = hopes.map(hope => {
       if out.has(hope) { return "{hope.title} gone" }
@@ -843,7 +843,7 @@ test "in any deal, the line of hopes agrees with the circle above it and with th
 fn Player.highlighted(edit self) -> Card? {
   lit = ui.highlighted_text(@frame())
   if lit.is_blank() { return none }
-  [card] = Card.all.filter(card => lit.contains(card.title)) else panic("it's one card: {lit}")
+  [card] = cards_in(lit) else panic("it's one card: {lit}")
   expect lit.count(card.title) == 2
   card
 }

@@ -2,11 +2,13 @@
 import ../cards { Card }
 import ../paint { page_width }
 
+// Returns the cards that this text names, in the order of the deck.
+pub fn cards_in(text: Str) -> List<Card> { Card.all.filter(card => text.contains(card.title)) }
+
 // Returns the cards that are named after these words, on the same line of the screen.
 pub fn cards_after(words: Str, screen: Str) -> List<Card> {
   rest = screen.cut_text(words).1 else return []
-  sentence = rest.cut('\n').0.cut('!').0
-  Card.all.filter(card => sentence.contains(card.title))
+  cards_in(rest.cut('\n').0.cut('!').0)
 }
 
 // Returns the cards that have this mark above their titles, or below if `rows_down` is 1.
