@@ -52,15 +52,12 @@ test "each beat lights a syllable and a card" {
 }
 
 test "after the same counts, your screen is the same whatever the children hope for" (seed: u64) {
-  var played = fixtures.new_game(), other = fixtures.new_game(seed: seed)
-  while not played.is_over() {
-    is_yours = played.ground.to_move == you
-    if is_yours {
+  var other = fixtures.new_game(seed: seed)
+  for (played, move) in fixtures.play_through(fixtures.new_game()) {
+    if played.ground.to_move == you {
       expect drawn(Round.new(played)).runs() == drawn(Round.new(other)).runs()
     }
 
-    move = if is_yours { played.ground.position.rhyme.moves()[0] } else { played.child_move() }
-    played.play(move)
     other.play(move)
   }
 }

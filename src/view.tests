@@ -198,18 +198,14 @@ fn screen_of(current: Round) -> Frame {
 type Seed = u8 where it < 8
 
 test "no preview, chant or result depends on what the children hope for" (seed: Seed) {
-  var played = fixtures.new_game(), other = fixtures.new_game(seed: 2 + seed)
-  while not played.is_over() {
-    is_yours = played.ground.to_move == you
-    move = if is_yours { played.ground.position.rhyme.moves()[0] } else { played.child_move() }
-
+  var other = fixtures.new_game(seed: 2 + seed)
+  for (played, move) in fixtures.play_through(fixtures.new_game()) {
     // A child who hopes for something else may well choose another move.
-    if is_yours or other.child_move() == move {
+    if played.ground.to_move == you or other.child_move() == move {
       expect screens_of_turn(played).map(screen => screen.runs())
         == screens_of_turn(other).map(screen => screen.runs())
     }
 
-    played.play(move)
     other.play(move)
   }
 }
@@ -226,8 +222,8 @@ fn without_reminders(screen: Frame) -> List<Text> {
 }
 
 test "after the same counts, the children say and do the same whatever you hope for" {
-  var played = fixtures.new_game(first: each(0, 1)), heard = ""
-  ground = copy played.ground
+  start = fixtures.new_game(first: each(0, 1))
+  ground = start.ground
 
   // Between them, these hope for every card.
   var others = List.filled_by(5, at => {
@@ -237,10 +233,11 @@ test "after the same counts, the children say and do the same whatever you hope 
       pet: cards.of_kind(ground.dealt, :pet)[at],
     }
 
-    Game.new(ground, played.playmates, hopes, 1)
+    Game.new(ground, start.playmates, hopes, 1)
   })
 
-  while not played.is_over() {
+  var heard = ""
+  for (played, move) in fixtures.play_through(start) {
     said = screens_of_turn(played).map(screen => without_reminders(screen))
     for other in others {
       expect screens_of_turn(other).map(screen => without_reminders(screen)) == said
@@ -248,11 +245,8 @@ test "after the same counts, the children say and do the same whatever you hope 
 
     heard.add(said.join([]).join(""))
 
-    is_yours = played.ground.to_move == you
-    move = if is_yours { played.ground.position.rhyme.moves()[0] } else { played.child_move() }
-    played.play(move)
     for edit other in others {
-      expect is_yours or Round.new(other).stage == :chanting(move, 0)
+      expect played.ground.to_move == you or Round.new(other).stage == :chanting(move, 0)
       other.play(move)
     }
   }

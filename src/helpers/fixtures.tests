@@ -1,8 +1,8 @@
 // A game that's laid out by hand, for tests.
 import ../cards { Card, Future }
-import ../game { Game }
+import ../game { Game, you }
 import ../playground { ChildSeat, Playground, Seat }
-import ../rhyme { Rhyme }
+import ../rhyme { Move, Rhyme }
 
 const dealt: List<Card> = [
   :tinker,
@@ -31,4 +31,18 @@ pub fn ground(first: Seat = 0, your_watcher: ChildSeat = 1) -> Playground {
 
 pub fn new_game(first: Seat = 0, seed: u64 = 1, your_watcher: ChildSeat = 1) -> Game {
   Game.new(ground(first, your_watcher), [:mina, :alfie], hopes, seed)
+}
+
+// Plays to the end, by your first move on your turns and by the children's own on theirs. Returns
+// each move, with the game as it was just before it.
+pub fn play_through(start: Game) -> List<(Game, Move)> {
+  var played = copy start, turns = List<(Game, Move)>()
+  while not played.is_over() {
+    is_yours = played.ground.to_move == you
+    move = if is_yours { played.ground.position.rhyme.moves()[0] } else { played.child_move() }
+    turns.push((played, move))
+    played.play(move)
+  }
+
+  turns
 }
