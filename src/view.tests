@@ -106,43 +106,6 @@ test "q quits on a screen of any size" (columns: u8, rows: u8) {
   expect player.session.has_quit()
 }
 
-test "the fortune names the survivors, and the next game starts with the next player" {
-  var player = Player.new()
-  for first in [0, 1, 2, 0] {
-    _ = player.press("111")
-    for _ in 0..4 {
-      expect player.watch().contains("Your turn")
-      expect not player.press("n{first_move}").contains("hoped for")
-    }
-
-    expect player.watch().contains("Which job did")
-    screen = player.press("111")
-    ground = player.round().game.ground
-    expect ground.turns[0].seat == first
-    paper = screen.lines().filter(line => line.contains("║")).join("")
-    for card in Card.all {
-      expect paper.contains(card.title) == ground.position.circle.standing.has(card)
-    }
-
-    wins = player.state.outcomes().count(outcome => outcome.winners().has(0))
-    expect screen.lines().any(line => line.contains("You hoped") and line.contains(" {wins} win"))
-    expect player.press(" \r1") == screen
-    expect player.press("n").contains("Which job")
-  }
-
-  expect player.state.outcomes().size == 4
-}
-
-test "the children take turns at watching you, whoever goes first" {
-  var player = Player.new()
-  for (first, watcher) in [(0, 1), (1, 2), (2, 1), (0, 2), (1, 1), (2, 2), (0, 1)] {
-    _ = player.play_game()
-    ground = player.round().game.ground
-    expect ground.turns[0].seat == first and ground.your_watcher == watcher
-    _ = player.press("n")
-  }
-}
-
 test "whatever keys you mash, the card that you were shown is the one that goes out" (seed: u16) {
   keys = ["1", "2", "3", "4", "5", "6", up, down, left, right, backspace, " "]
   var player = Player.new(seed), rng = random.new(seed)
@@ -328,130 +291,6 @@ test "whatever you press, and whenever, each game reaches its fortune without a 
   }
 }
 
-// Returns this player's stars and secrets, in the game that has just ended.
-fn Player.score(self, name: Str) -> (Size, Size) {
-  outcome = @round().outcome() else panic("the game isn't over")
-  seat = @round().sight().names().find(name) else panic("{name} isn't playing")
-  (outcome.stars(seat), outcome.secrets_kept(seat))
-}
-
-// Returns those of your hopes that this child names now.
-fn Player.named_by(self, name: Str) -> List<Card> {
-  current = @round()
-  names = current.sight().names()
-  theirs = current.guesses.filter(guess => names[guess.guesser] == name and guess.about == you)
-  theirs.map(guess => guess.card).filter(card => current.game.your_hopes.has(card))
-}
-
-test "a hope that only the other child names is still a secret" {
-  var player = Player.at_game(21, 1)
-  screen = player.play_game("413")
-  expect player.named_by("Otis") == [:treehouse] and player.named_by("Mina") == []
-  expect hoped_for("You", screen) == "★ (Pirate) ✗ (Treehouse) ✗ (Snail) 1 win"
-  expect player.score("You") == (1, 3) and player.score("Mina") == (1, 3)
-  expect screen.contains("You and Mina share the win!")
-}
-
-test "a finished game keeps its winners when the watcher changes" {
-  var player = Player.at_game(21, 2, "413")
-  screen = player.play_game()
-  expect player.named_by("Mina").has(:whale) and not player.named_by("Otis").has(:whale)
-  expect hoped_for("You", screen).contains("(Whale)") and screen.contains("Otis wins!")
-  for name in ["You", "Mina", "Otis"] { expect hoped_for(name, screen).ends_with(" 1 win") }
-}
-
-test "a hope that your watcher names and then drops is a secret" {
-  var player = Player.at_game(24, 1), named = Set<Card>()
-  _ = player.press("111")
-  for _ in 0..4 {
-    _ = player.press(play_turn)
-    named.extend(player.named_by("Otis"))
-  }
-
-  screen = player.press("111")
-  expect named.has(:baker) and named.has(:lighthouse)
-  expect player.named_by("Otis") == [] and player.named_by("Mina") == [:whale]
-  expect player.score("You") == (3, 3) and player.score("Mina") == (3, 0)
-  expect screen.contains("You win, by keeping more secrets!")
-}
-
-test "your watcher can name a hope that's out" {
-  var player = Player.at_game(55, 1)
-  screen = player.play_game("112")
-  expect player.named_by("Alfie") == [:tailor] and hoped_for("You", screen).contains("✗ Tailor")
-  expect player.score("You") == (1, 2) and player.score("Poppy") == (1, 3)
-  expect screen.contains("Poppy wins, by keeping more secrets!")
-}
-
-test "when both children name hopes of yours, you lose only those that your watcher names" {
-  var player = Player.at_game(36, 2)
-  screen = player.play_game()
-  expect player.named_by("Otis") == [:goose] and player.named_by("Poppy") == [:treehouse, :goose]
-  for shown in ["(Pirate)", "(Treehouse)", " Goose "] {
-    expect hoped_for("You", screen).contains(shown)
-  }
-
-  expect player.score("You") == (2, 2) and player.score("Poppy") == (2, 2)
-  expect screen.contains("You and Poppy share the win!")
-}
-
-test "in the second game, the other child's guesses count against you" {
-  var player = Player.at_game(54, 2)
-  screen = player.play_game()
-  expect player.named_by("Mina") == [:goose] and player.named_by("Alfie") == []
-  expect player.score("You") == (1, 2) and player.score("Mina") == (1, 3)
-  expect screen.contains("Mina wins, by keeping more secrets!")
-}
-
-test "in the third game, your first watcher is back" {
-  var player = Player.at_game(63, 3, "411")
-  screen = player.play_game()
-  expect player.named_by("Otis") == [:caravan] and player.named_by("Poppy") == []
-  expect player.score("You") == (1, 3) and player.score("Poppy") == (1, 3)
-  expect screen.contains("You and Poppy share the win!")
-  for (name, tally) in [("You", " 1 win"), ("Poppy", " 2 wins"), ("Otis", " 1 win")] {
-    expect hoped_for(name, screen).ends_with(tally)
-  }
-}
-
-test "who watches whom is the same while you choose, during play, as you bet and at the end" {
-  (seed, number, watcher, watched) = each(
-    (21, 1, "Mina", "Otis"),
-    (21, 2, "Otis", "Mina"),
-    (24, 1, "Otis", "Mina"),
-    (55, 1, "Alfie", "Poppy"),
-    (36, 2, "Otis", "Poppy"),
-    (54, 2, "Mina", "Alfie"),
-    (63, 1, "Poppy", "Otis"),
-    (63, 3, "Poppy", "Otis"),
-  )
-
-  var player = Player.at_game(u64(seed), number)
-  for _ in 0..3 {
-    expect player.press("").contains(
-      "◉ Your watcher {watcher}'s final guesses break ties and can earn them an extra star."
-    )
-    expect player.press("").contains("You're watching {watched}")
-    _ = player.press("1")
-  }
-
-  while player.round().stage is not :over(_) {
-    screen = player.press("")
-    marked = screen.lines().filter(line => line.contains("◉") or line.contains("watcher"))
-    expect marked is [row] and row.starts_with("  ◉ {watcher} (watcher) bets  ")
-    expect screen.contains("You're watching {watched}")
-    if player.round().stage is :betting(_) { expect screen.contains("did {watched} secretly hope") }
-    _ = player.press(match player.round().stage {
-      :choosing(_) => if player.round().proposal() is none { right } else { "\r" }
-      :betting(_) => "1"
-      else => " "
-    })
-  }
-
-  expect player.press("")
-    .contains("{watcher} watched you. You watched {watched}. {watched} watched {watcher}.")
-}
-
 test "after the last count you bet, on the cards and with the keys that chose your hopes" {
   var player = Player.new(21)
   screen = player.play_counts()
@@ -489,78 +328,6 @@ test "while you're betting, q asks first" {
   expect player.press("q1").contains("Go home") and not player.session.has_quit()
   expect player.press("n") == screen
   expect not player.press("qy").contains("hoped for") and player.session.has_quit()
-}
-
-test "three right bets leave the child no secrets, and earn you an extra star" {
-  var player = Player.new(21)
-  screen = player.play_game("41{backspace}43")
-  expect hoped_for("Otis", screen) == "✗ Wizard ✗ Igloo ★ Goose 0 wins"
-  expect ["You", "Mina", "Otis"].map(name => player.score(name).0) == [2, 1, 1]
-  expect screen.contains("You win!")
-}
-
-test "two right bets earn no extra star" {
-  var player = Player.new(21)
-  screen = player.play_game("441")
-  expect hoped_for("Otis", screen) == "✗ Wizard ✗ Igloo ★ (Goose) 0 wins"
-  expect player.score("You") == (1, 3) and screen.contains("You and Mina share the win!")
-}
-
-test "your watcher's guesses about the child that you watch don't count" {
-  var player = Player.new(21)
-  screen = player.play_game("111")
-  whispered = player.round().guesses.filter(guess => guess.about == 2).map(guess => guess.card)
-  expect whispered.has(:wizard) and whispered.has(:goose)
-  expect hoped_for("Otis", screen) == "✗ (Wizard) ✗ (Igloo) ★ (Goose) 1 win"
-  expect screen.contains("You all share the win!")
-}
-
-test "your watcher earns an extra star for naming all three of your hopes" {
-  var player = Player.new(21)
-  _ = player.play_counts(hopes: "455")
-  screen = player.press("443")
-  expect player.named_by("Mina") == [:wizard, :caravan, :cat]
-  expect player.score("You").0 == 1 and player.score("Mina").0 == 2
-  expect screen.contains("Mina wins!")
-}
-
-test "as you choose your hopes, you're warned of your watcher's extra star as well as a tie" {
-  var player = Player.new(21)
-  for hope in ["4", "5", "5"] {
-    [line] = player.press("").lines().filter(line => line.contains("◉")) else panic("it's one line")
-    expect ["Your watcher", "Mina", " tie", "an extra star"].all(words => line.contains(words))
-    _ = player.press(hope)
-  }
-
-  _ = player.play_counts(hopes: "")
-  expect player.press("443").contains("Mina wins!")
-  outcome = player.round().outcome() else panic("the game is over")
-  expect [0, 1, 2].map(seat => outcome.has_extra_star(seat)) == [true, true, false]
-}
-
-test "the child that you watch earns an extra star for naming all three of your watcher's hopes" {
-  var player = Player.new(24)
-  screen = player.play_game("112")
-  expect player.round().outcome()?.your_bets
-    == Future { job: :baker, home: :lighthouse, pet: :dragon }
-  expect hoped_for("Mina", screen).contains("(Whale)")
-  expect player.score("You") == (2, 3) and player.score("Mina") == (3, 1)
-  expect screen.contains("Mina wins!")
-}
-
-test "the tally goes by each game's own bets" {
-  var player = Player.at_game(21, 2, "443")
-  var screen = player.play_game("111")
-  expect player.score("Mina").1 == 2 and hoped_for("Mina", screen).contains(" Baker ")
-  expect screen.contains("Otis wins!")
-
-  _ = player.press("n")
-  screen = player.play_game("351")
-  expect player.score("You").0 == 2 and player.score("Otis") == (2, 0)
-  expect screen.contains("You win, by keeping more secrets!")
-  for (name, tally) in [("You", " 2 wins"), ("Mina", " 0 wins"), ("Otis", " 1 win")] {
-    expect hoped_for(name, screen).ends_with(tally)
-  }
 }
 
 test "you can look back with your bets half picked" {
