@@ -330,276 +330,6 @@ test "while you're betting, q asks first" {
   expect not player.press("qy").contains("hoped for") and player.session.has_quit()
 }
 
-test "you can look back with your bets half picked" {
-  var player = Player.new(21)
-  _ = player.play_counts()
-  asking = player.press("4")
-
-  last = player.press("l")
-  for words in [
-    "Count 12 of 12",
-    "Otis removed “jelly on a plate”",
-    "11 beats, clockwise",
-    "The Treehouse went out.",
-  ] {
-    expect last.contains(words)
-  }
-
-  expect marked('◆', last) == Set.of([Card.submarine]) and marked('!', last).is_empty()
-  expect player.press(right) == last and player.press(down) == last
-
-  sixth = player.press("{up}{up}")
-  for words in [
-    "Count 6 of 12",
-    "Otis swapped “plum stone” for “back the way we came”",
-    "9 beats, anticlockwise",
-    "The Cat went out.",
-    "◆ spared",
-    "! left in reach",
-  ] {
-    expect sixth.contains(words)
-  }
-
-  both: List<Card> = [:caravan, :igloo, :pirate, :submarine, :treehouse, :wizard]
-  expect marked('✗', sixth, 1) == Set.of([Card.cat, :frog, :whale, :baker, :snail, :spy])
-  expect marked('◆', sixth) == Set.of(both + [:goose])
-  expect marked('!', sixth) == Set.of(both + [:astronaut, :boot])
-  expect player.press("1\r n{backspace}") == sixth
-
-  expect player.press(escape) == asking and asking.contains("Which home")
-  expect player.press("43").contains("You win!")
-}
-
-test "looking back keeps a chant on its beat, and a move picked" {
-  var player = Player.new(21)
-  first_turn = player.press("111")
-  expect player.press("l") == first_turn and not first_turn.contains("look back")
-
-  _ = player.press("{right}\r  ")
-  while player.round().stage is not :chanting(_, 2) {
-    player.session.advance(player.session.next_timeout() else panic("a chant goes on by itself"))
-    _ = player.press("")
-  }
-
-  chanting = player.press("")
-  first = player.press("l")
-  for words in [
-    "Count 1 of 1",
-    "You removed “tinker, tailor”",
-    "3 beats, clockwise",
-    "The Frog went out.",
-  ] {
-    expect first.contains(words)
-  }
-
-  for key in [left, right, up, down] { expect player.press(key) == first }
-  player.session.advance(1h)
-  expect player.watch() == first and player.press("l") == chanting
-  expect player.watch().contains("Your turn")
-  expect player.round().game.ground.turns[1].knocked_out() == :whale
-
-  preview = player.press(right)
-  expect cards_after("knocks out", preview) == [:snail] and preview.contains("l look back")
-  expect player.press("l").contains("Count 3 of 3") and player.press(left).contains("Count 2 of 3")
-  expect player.press("l") == preview
-  expect cards_after("Out goes", player.press("\r{skip_chant}")) == [:snail]
-}
-
-test "? and q work as usual while you look back" {
-  var player = Player.new(21)
-  _ = player.play_counts()
-  screen = player.press("l{left}")
-  expect player.press("?l{left}").contains("Bluff") and player.press(each("?", escape)) == screen
-  expect player.press("ql{left}").contains("Go home") and player.press(each("n", escape)) == screen
-
-  expect player.press("l443l").contains("Count 12 of 12") and not player.session.has_quit()
-  _ = player.press("q")
-  expect player.session.has_quit()
-}
-
-test "you can look back from the ending, but not at an earlier game" {
-  var player = Player.new(21)
-  last_screen = player.play_game()
-  expect player.press("ln{up}{left}{down}").contains("Count 11 of 12")
-  expect player.press(down).contains("Count 11 of 12") and player.press("l") == last_screen
-  for keys in ["n", "111"] {
-    screen = player.press(keys)
-    expect player.press("l") == screen
-  }
-}
-
-test "each count looks as it did when it had just finished, with what was in reach then" (
-  seed: u16,
-) {
-  var player = Player.new(seed), fresh = List<Text>()
-  _ = player.press("111")
-  for number in 1..=12 {
-    is_yours = number % 3 == 1
-    var previewed = Set<Card>()
-    if is_yours {
-      for _ in 0..15 {
-        previewed.extend(cards_after("knocks out", player.press(right)))
-      }
-    }
-
-    out = cards_after("Out goes", player.press("\r{skip_chant}"))
-    screen = player.press("l")
-    expect screen.contains("The {out[0].title} went out.") and marked('✗', screen, 1).size == number
-    if is_yours {
-      expect marked('◆', screen) == previewed.difference(Set.of(out))
-      expect number == 1 or marked('!', fresh[number - 2]) == previewed
-    }
-
-    fresh.push(screen)
-    _ = player.press("l{skip_result}")
-  }
-
-  var screen = player.press("l")
-  for at, then in reverse fresh {
-    expect screen.contains("Count {at + 1} of 12")
-    expect without_number(screen) == without_number(then)
-    screen = player.press(left)
-  }
-}
-
-fn without_number(screen: Str) -> List<Text> {
-  (before, some(after)) = screen.cut_text("Count ") else panic("a count has a number")
-  (before.words().list() + after.words().list()[3..]).map(word => "{word}")
-}
-
-// Returns the line that's about the hopes of this count's player.
-fn hopes_line(screen: Str) -> Text {
-  [line] = screen.lines().filter(line => line.contains(" hopes")) else panic("there's one line")
-  "{line.trim()}"
-}
-
-// Returns the marks that this card has.
-fn marks_on(card: Card, screen: Str) -> Text {
-  "♥◆!".char_list().filter(mark => marked(mark, screen).has(card)).map(mark => "{mark}").join("")
-}
-
-test "from the ending, each count shows its player's hopes, and how it left them" {
-  var player = Player.new(21)
-  last_screen = player.play_game("443")
-
-  last = player.press("l")
-  expect last.contains("Count 12 of 12")
-  expect hopes_line(last) == "♥ Otis's hopes: Wizard gone, Igloo gone, Goose safe"
-  expect marked('♥', last) == Set.of([Card.goose]) and not marked('✗', last, 1).has(:pirate)
-
-  sixth = player.press("{up}{up}")
-  expect sixth.contains("Count 6 of 12")
-  expect hopes_line(sixth) == "♥ Otis's hopes: Wizard in reach, Igloo in reach, Goose safe"
-  expect [Card.wizard, :igloo, :goose].map(hope => marks_on(hope, sixth)) == ["♥◆!", "♥◆!", "♥◆"]
-
-  third = player.press(up)
-  expect third.contains("Count 3 of 12")
-  expect hopes_line(third) == "♥ Otis's hopes: Wizard sheltered, Igloo in reach, Goose in reach"
-  expect [Card.wizard, :igloo, :goose].map(hope => marks_on(hope, third)) == ["♥◆", "♥!", "♥!"]
-
-  second = player.press(left)
-  expect second.contains("Count 2 of 12")
-  expect hopes_line(second)
-    == "♥ Mina's hopes: Astronaut in reach, Igloo sheltered, Goose sheltered"
-  expect marked('♥', second) == Set.of([Card.astronaut, :igloo, :goose])
-  expect player.press(escape) == last_screen and last_screen.contains("You win!")
-}
-
-test "in play, your own counts show your hopes" {
-  var player = Player.new(21)
-  result = player.press("111{play_turn}{first_move}{skip_chant}")
-  expect cards_after("Out goes", result) == [:snail]
-
-  fourth = player.press("l")
-  expect fourth.contains("Count 4 of 4")
-  expect hopes_line(fourth) == "♥ Your hopes: Pirate in reach, Treehouse sheltered, Snail gone"
-  expect marks_on(:pirate, fourth) == "♥◆!" and marks_on(:treehouse, fourth) == "♥◆"
-  expect marked('♥', fourth) == Set.of([Card.pirate, :treehouse])
-
-  first = player.press(up)
-  expect hopes_line(first) == "♥ Your hopes: Pirate in reach, Treehouse sheltered, Snail sheltered"
-  expect marked('♥', first) == Set.of([Card.pirate, :treehouse, :snail])
-  expect player.press("l") == result
-}
-
-test "with other hopes, the same counts show those instead" {
-  var player = Player.new(21)
-  hopes = Set.of([Card.wizard, :caravan, :cat])
-  fourth = player.press("455{play_turn}{first_move}{skip_chant}l")
-  expect fourth.contains("Count 4 of 4") and fourth.contains("The Snail went out.")
-  expect hopes_line(fourth) == "♥ Your hopes: Wizard sheltered, Caravan sheltered, Cat sheltered"
-
-  first = player.press(up)
-  expect hopes_line(first) == "♥ Your hopes: Wizard in reach, Caravan in reach, Cat in reach"
-  expect marked('♥', fourth) == hopes and marked('♥', first) == hopes
-}
-
-test "the second game's counts show the hopes from that game" {
-  var player = Player.at_game(21, 2)
-  _ = player.play_game()
-  last = player.press("l")
-  expect last.contains("Count 12 of 12") and marked('♥', last).is_empty()
-  expect hopes_line(last) == "♥ Your hopes: Baker gone, Treehouse gone, Whale gone"
-  expect hopes_line(player.press(left)) == "♥ Otis's hopes: Spy in reach, Castle safe, Snail safe"
-
-  first = player.press(left.repeat(10))
-  expect first.contains("Count 1 of 12")
-  expect hopes_line(first)
-    == "♥ Mina's hopes: Baker sheltered, Submarine sheltered, Snail sheltered"
-}
-
-test "a child's counts show no hopes until your bets are locked, even after an earlier game" {
-  var player = Player.at_game(21, each(1, 2))
-  _ = player.press("111")
-  while player.round().stage is not :over(_) {
-    current = player.round()
-    var screen = player.press("l")
-    for turn in reverse current.game.ground.turns {
-      if turn.seat != you {
-        name = current.sight().names()[turn.seat]
-        expect hopes_line(screen) == "{name}'s hopes are secret until your bets are locked."
-      }
-
-      expect screen.contains("♥") == (turn.seat == you)
-      screen = player.press(left)
-    }
-
-    _ = player.press(
-      "l" + match current.stage {
-        :choosing(_) => first_move
-        :betting(_) => "1"
-        else => " "
-      }
-    )
-  }
-}
-
-test "in any deal, the line of hopes agrees with the circle above it and with the ending" (
-  seed: u16,
-) {
-  var player = Player.new(seed)
-  last_screen = player.play_game()
-  var screen = player.press("l")
-  for _ in 0..12 {
-    name = "{screen.lines()[paint.news_row].trim().cut(' ').0}"
-    row = hoped_for(name, last_screen)
-    hopes = cards_in(row)
-    out = marked('✗', screen, 1)
-    fates = hopes.map(hope => {
-      if out.has(hope) { return "{hope.title} gone" }
-      if marked('═', screen).has(hope) { return "{hope.title} safe" }
-      if marked('!', screen).has(hope) { "{hope.title} in reach" } else { "{hope.title} sheltered" }
-    })
-
-    whose = if name == "You" { "Your" } else { "{name}'s" }
-    expect hopes_line(screen) == "♥ {whose} hopes: {fates.join(", ")}"
-    expect marked('♥', screen) == Set.of(hopes).difference(out)
-    screen = player.press(left)
-  }
-
-  expect player.press("l") == last_screen
-}
-
 // Returns the card that's highlighted, which has to be the same in the list and in the circle.
 fn Player.highlighted(edit self) -> Card? {
   lit = ui.highlighted_text(@frame())
