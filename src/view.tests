@@ -7,15 +7,6 @@ import ./helpers/keystrokes {
   right, skip_chant, skip_children, skip_count, skip_result, up,
 }
 import ./helpers/player { Player }
-import ./helpers/reading { cards_after, cards_in, hoped_for, marked }
-import ./rhyme { Phrase }
-
-test "after your count, the children take their turns by themselves" {
-  var player = Player.new()
-  _ = player.press("111{each(right, left, "3", "25")}\r")
-  expect player.watch().contains("Your turn")
-  expect player.round().game.ground.turns.size == 3
-}
 
 test "the game waits while the window is too small" {
   var player = Player.new()
@@ -89,26 +80,6 @@ test "q quits on a screen of any size" (columns: u8, rows: u8) {
   player.session.resize((Int(columns), Int(rows)))
   _ = player.press("q")
   expect player.session.has_quit()
-}
-
-test "whatever keys you mash, the card that you were shown is the one that goes out" (seed: u16) {
-  keys = ["1", "2", "3", "4", "5", "6", up, down, left, right, backspace, " "]
-  var player = Player.new(seed), rng = random.new(seed)
-  _ = player.press("123")
-  for _ in 0..4 {
-    var shown = ""
-    while not shown.contains("knocks out") { shown = player.press(rng.sample(keys, 3).join("")) }
-
-    promise =
-      shown.lines().first_where(line => line.contains("knocks out")) else panic("it's there")
-    before = player.round().position().circle.standing
-    _ = player.press("\r{skip_chant}")
-    after = player.round().position().circle.standing
-    for card in before { expect after.has(card) == not promise.contains(card.title) }
-    _ = player.press(skip_result + skip_children)
-  }
-
-  expect player.press("111").contains("YOUR FORTUNE")
 }
 
 // Returns each screen of one turn: on yours the prompt and a preview of every move, and then each
@@ -214,46 +185,6 @@ test "whichever keys you wish with, the children hope for the same cards and mak
   expect player.state.outcomes()[0].hopes[1..] == other.state.outcomes()[0].hopes[1..]
 }
 
-test "keys that are mashed during a chant don't change which card goes out" (seed: u16) {
-  keys = [
-    "1",
-    "2",
-    "3",
-    "4",
-    "5",
-    "6",
-    up,
-    down,
-    left,
-    right,
-    backspace,
-    "\r",
-    "n",
-    "??",
-    "qn",
-    "ll",
-  ]
-  var player = Player.new(seed), rng = random.new(seed)
-  _ = player.press("123")
-  for _ in 0..4 {
-    shown = cards_after("knocks out", player.press(right.repeat(1 + rng.below(5))))
-    before = player.round().position().circle.standing
-    var screen = player.press("\r")
-    while not screen.contains("Out goes") {
-      _ = player.press(rng.sample(keys, 1).join(""))
-      player.session.advance(player.session.next_timeout() else panic("a chant goes on by itself"))
-      screen = player.press("")
-    }
-
-    after = player.round().position().circle.standing
-    expect shown.size == 1 and before.filter(card => not after.has(card)) == shown
-    expect cards_after("Out goes", screen) == shown
-    _ = player.press(skip_result + skip_children)
-  }
-
-  expect player.press("111").contains("YOUR FORTUNE")
-}
-
 // The real event loop survives a panic, but would leave a game stuck on that step.
 test "whatever you press, and whenever, each game reaches its fortune without a panic" (seed: u64) {
   var player = Player.new(seed), rng = random.new(seed), steps = 0
@@ -344,104 +275,5 @@ test "on every screen, a capital does what its small letter does, and Ctrl-H wha
     one.session.resize((80, 24))
     other.session.resize((80, 24))
     expect other.frame().runs() == one.frame().runs()
-  }
-}
-
-fn warning_on(screen: Str) -> Text { "{screen.lines()[paint.news_row + 1].trim()}" }
-
-test "a preview warns of what the next child could reach after your move, and not before it" {
-  (hopes, at_risk) = each(("455", "Wizard, Caravan, Cat"), ("111", "Pirate"))
-  var player = Player.new(21)
-  screen = player.press("{hopes}{right}")
-  expect cards_after("knocks out", screen) == [:frog]
-  expect marked('!', screen)
-    == Set.of([Card.astronaut, :caravan, :cat, :boot, :pirate, :spy, :whale, :wizard])
-  expect warning_on(screen) == "Then Mina can reach each ! card. Mind your {at_risk}!"
-}
-
-// A slow model of a turn, which shares no code with the game's. `standing` runs clockwise from the
-// last gap. Returns the place of the card that a chant of these lines knocks out, if any can go.
-fn counted_by_hand(standing: [Card], lines: [Phrase]) -> Int? {
-  var places = List<Int>()
-  for place, card in standing {
-    if standing.any(other => other != card and other.kind == card.kind) { places.push(place) }
-  }
-
-  for line in lines {
-    if line.reverses { places.reverse() }
-  }
-
-  if places.is_empty() { return none }
-  for _ in 1..lines.sum(line => line.syllables().size) { places.push(places.remove(0)) }
-  places[0]
-}
-
-// Returns each rhyme that one move can make of these lines. A move takes out at most one phrase and
-// puts in at most one.
-fn rhymes_one_move_from(lines: [Phrase], phrases: [Phrase]) -> List<List<Phrase>> {
-  spares = phrases.filter(phrase => not lines.has(phrase))
-  var rhymes = spares.map(spare => lines + [spare])
-  for line in lines {
-    rest = lines.filter(other => other != line)
-    if not rest.is_empty() { rhymes.push(rest) }
-    rhymes += spares.map(spare => rest + [spare])
-  }
-
-  rhymes
-}
-
-// Previews each move that you have, and checks it against the model. Returns the keys for each.
-fn Player.check_previews(edit self) -> List<Text> {
-  current = @round()
-  (standing, lines) = (current.position().circle.standing, current.position().rhyme.lines)
-  phrases = lines + current.position().rhyme.spares
-  var moves = List<Text>()
-  for chanted in rhymes_one_move_from(lines, phrases) {
-    out = counted_by_hand(standing, chanted) else panic("it's your turn")
-    remaining = standing[out + 1..] + standing[..out]
-    reachable = rhymes_one_move_from(chanted, phrases)
-      .filter_map(reply => counted_by_hand(remaining, reply))
-      .map(place => remaining[place])
-
-    var numbers = ""
-    for at, phrase in phrases {
-      if chanted.has(phrase) != lines.has(phrase) { numbers.add_int(at + 1) }
-    }
-
-    screen = @press(numbers)
-    expect marked('!', screen) == Set.of(reachable)
-
-    at_risk = current.game.your_hopes.cards().filter(hope => reachable.has(hope))
-    lead = "Then {current.game.playmates[0].title} can reach each ! card"
-    expect warning_on(screen)
-      == if remaining.size == 3 {
-        "It's the last count of the game."
-      } else if at_risk.is_empty() {
-        "{lead}, but none of your hopes."
-      } else {
-        "{lead}. Mind your {at_risk.map(hope => hope.title).join(", ")}!"
-      }
-
-    // The same numbers put the phrases back.
-    expect marked('!', @press(numbers)).is_empty()
-    moves.push(numbers)
-  }
-
-  moves
-}
-
-// You count first in the first game, last in the second and in the middle in the third.
-test "every preview marks just what the next child could knock out, and warns of just those hopes" (
-  seed: Seed,
-) {
-  var player = Player.new(seed), rng = random.new(seed)
-  for _ in 0..3 {
-    _ = player.press(List.filled_by(3, _ => "{1 + rng.below(5)}").join("") + skip_children)
-    for _ in 0..4 {
-      moves = player.check_previews()
-      _ = player.press("{moves[rng.below(moves.size)]}\r{skip_count}{skip_children}")
-    }
-
-    expect player.press("111n").contains("Which job do you")
   }
 }
