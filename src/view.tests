@@ -1,10 +1,7 @@
-import ./cards { Card, Future, Kind }
+import ./cards { Future }
 import ./game { Game }
 import ./helpers/fixtures
-import ./helpers/keystrokes {
-  backspace, ctrl_h, down, escape, first_move, left, play_to_bets, play_to_last_result, play_turn,
-  right, skip_chant, skip_children, skip_count, skip_result, up,
-}
+import ./helpers/keystrokes { backspace, down, play_to_bets, up }
 import ./helpers/player { Player }
 
 // Returns each screen of one turn: on yours the prompt and a preview of every move, and then each

@@ -42,13 +42,15 @@ pub fn Player.frame(edit self) -> Frame {
   @session.render((edit provider) => with ui.View = edit provider { view.show(edit state) })
 }
 
+// Lets the next timer run out, and returns the screen that follows.
+pub fn Player.wait(edit self) -> Text {
+  @session.advance(@session.next_timeout() else panic("the game is waiting for a key"))
+  @press("")
+}
+
 // Lets the game run by itself until it needs a key.
 pub fn Player.watch(edit self) -> Text {
-  while @session.next_timeout() is some(pause) {
-    @session.advance(pause)
-    _ = @press("")
-  }
-
+  while @session.next_timeout() is not none { _ = @wait() }
   @press("")
 }
 

@@ -27,3 +27,7 @@ pub fn hoped_for(name: Str, screen: Str) -> Text {
   rest = screen.cut_text("{name} hoped for").1 else panic("{name} has no row")
   rest.cut('\n').0.words().list().join(" ")
 }
+
+// These return the two rows of news, below the circle.
+pub fn headline(screen: Str) -> Text { "{screen.lines()[paint.news_row].trim()}" }
+pub fn detail(screen: Str) -> Text { "{screen.lines()[paint.news_row + 1].trim()}" }

@@ -60,8 +60,7 @@ test "keys that are mashed during a chant don't change which card goes out" (see
     var screen = player.press("\r")
     while not screen.contains("Out goes") {
       _ = player.press(rng.sample(keys, 1).join(""))
-      player.session.advance(player.session.next_timeout() else panic("a chant goes on by itself"))
-      screen = player.press("")
+      screen = player.wait()
     }
 
     after = player.round().position().circle.standing

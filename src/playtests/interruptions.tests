@@ -1,5 +1,5 @@
 // What the game waits for: the rules, a window that's too small and the question about quitting.
-import ../helpers/keystrokes { down, left, right }
+import ../helpers/keystrokes { down, escape, left, right }
 import ../helpers/player { Player }
 
 test "the game waits while you read the rules" {
@@ -8,7 +8,7 @@ test "the game waits while you read the rules" {
   expect player.watch().contains("guesses miss.")
   expect player.round().game.ground.turns.is_empty()
 
-  _ = player.press(each("?", "\r", " ", "\x1b"))
+  _ = player.press(each("?", "\r", " ", escape))
   expect player.watch().contains("Your turn")
 }
 
@@ -63,7 +63,7 @@ test "in the middle of a game, q asks first, and the game waits" {
   expect player.watch().contains("Go home") and not player.session.has_quit()
   expect player.round().game.ground.turns.is_empty()
 
-  _ = player.press(each("n", "\x1b"))
+  _ = player.press(each("n", escape))
   expect player.watch().contains("Your turn")
   _ = player.press("qy")
   expect player.session.has_quit()

@@ -1,6 +1,8 @@
 // Stepping back through the counts, and returning to the game as you left it.
 import ../cards { Card }
-import ../helpers/keystrokes { backspace, down, escape, left, right, skip_chant, skip_result, up }
+import ../helpers/keystrokes {
+  backspace, down, escape, first_move, left, right, skip_chant, skip_count, skip_result, up,
+}
 import ../helpers/player { Player }
 import ../helpers/reading { cards_after, marked }
 
@@ -49,11 +51,8 @@ test "looking back keeps a chant on its beat, and a move picked" {
   first_turn = player.press("111")
   expect player.press("l") == first_turn and not first_turn.contains("look back")
 
-  _ = player.press("{right}\r  ")
-  while player.round().stage is not :chanting(_, 2) {
-    player.session.advance(player.session.next_timeout() else panic("a chant goes on by itself"))
-    _ = player.press("")
-  }
+  _ = player.press(first_move + skip_count)
+  while player.round().stage is not :chanting(_, 2) { _ = player.wait() }
 
   chanting = player.press("")
   first = player.press("l")

@@ -3,8 +3,7 @@ import ../cards { Card }
 import ../game { you }
 import ../helpers/keystrokes { escape, first_move, left, play_turn, skip_chant, up }
 import ../helpers/player { Player }
-import ../helpers/reading { cards_after, cards_in, hoped_for, marked }
-import ../paint
+import ../helpers/reading { cards_after, cards_in, headline, hoped_for, marked }
 
 // Returns the line that's about the hopes of this count's player.
 fn hopes_line(screen: Str) -> Text {
@@ -120,7 +119,7 @@ test "in any deal, the line of hopes agrees with the circle above it and with th
   last_screen = player.play_game()
   var screen = player.press("l")
   for _ in 0..12 {
-    name = "{screen.lines()[paint.news_row].trim().cut(' ').0}"
+    name = "{headline(screen).cut(' ').0}"
     row = hoped_for(name, last_screen)
     hopes = cards_in(row)
     out = marked('✗', screen, 1)

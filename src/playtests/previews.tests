@@ -3,11 +3,8 @@ import random
 import ../cards { Card }
 import ../helpers/keystrokes { right, skip_children, skip_count }
 import ../helpers/player { Player }
-import ../helpers/reading { cards_after, marked }
-import ../paint
+import ../helpers/reading { cards_after, detail, marked }
 import ../rhyme { Phrase }
-
-fn warning_on(screen: Str) -> Text { "{screen.lines()[paint.news_row + 1].trim()}" }
 
 test "a preview warns of what the next child could reach after your move, and not before it" {
   (hopes, at_risk) = each(("455", "Wizard, Caravan, Cat"), ("111", "Pirate"))
@@ -16,7 +13,7 @@ test "a preview warns of what the next child could reach after your move, and no
   expect cards_after("knocks out", screen) == [:frog]
   expect marked('!', screen)
     == Set.of([Card.astronaut, :caravan, :cat, :boot, :pirate, :spy, :whale, :wizard])
-  expect warning_on(screen) == "Then Mina can reach each ! card. Mind your {at_risk}!"
+  expect detail(screen) == "Then Mina can reach each ! card. Mind your {at_risk}!"
 }
 
 // A slow model of a turn, which shares no code with the game's. `standing` runs clockwise from the
@@ -73,7 +70,7 @@ fn Player.check_previews(edit self) -> List<Text> {
 
     at_risk = current.game.your_hopes.cards().filter(hope => reachable.has(hope))
     lead = "Then {current.game.playmates[0].title} can reach each ! card"
-    expect warning_on(screen)
+    expect detail(screen)
       == if remaining.size == 3 {
         "It's the last count of the game."
       } else if at_risk.is_empty() {
