@@ -53,6 +53,13 @@ test "it says so if there's no terminal" {
   expect main() == 1 and Log.lines.any(line => line.contains("can't use the terminal"))
 }
 
+test "a bad seed is refused, and no game starts" {
+  (seed, problem) = each(("x", "has to be an integer"), ("-1", "is out of range"))
+  set_seed(seed)
+  expect main() == 2 and Log.lines == ["tinker: --seed {problem} (see --help)"]
+  expect Stdout.out.is_empty()
+}
+
 test "a finished game's fortune is printed after the screen has closed" {
   run_as_written()
   Stdin.after(1s, "\r111{play_to_bets}111")

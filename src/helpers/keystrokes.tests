@@ -22,11 +22,14 @@ pub const skip_count = skip_chant + skip_result
 // stops there if fewer than two come first.
 pub const skip_children = skip_count.repeat(2)
 
+// Goes from anyone's turn to the next, since → and Enter do nothing on a child's.
+pub const play_count = first_move + skip_count
+
 // Goes from one of your turns to the next, or from your last to the bets.
-pub const play_turn = first_move + skip_count + skip_children
+pub const play_turn = play_count + skip_children
 
 // Goes from the start of play to the bets, whoever counts first.
 pub const play_to_bets = skip_children + play_turn.repeat(4)
 
 // Stops just short of the bets, in a game where you count first.
-pub const play_to_last_result = play_turn.repeat(3) + first_move + skip_count.repeat(2) + skip_chant
+pub const play_to_last_result = play_turn.repeat(3) + play_count + skip_count + skip_chant

@@ -1,4 +1,5 @@
-// What the game waits for: the rules, a window that's too small and the question about quitting.
+// The rules, the window's size and the question about quitting, each of which can hold up a game.
+import extra/tui { Frame }
 import ../helpers/keystrokes { down, escape, left, right }
 import ../helpers/player { Player }
 
@@ -55,6 +56,14 @@ test "the game waits while the window is too small" {
   player.session.resize((200, 60))
   _ = player.press("")
   expect player.watch().contains("Your turn")
+}
+
+test "a larger window has the same page in its middle" {
+  var player = Player.new(21), expected = Frame.new((100, 30))
+  expected.put_frame(10, 3, player.frame())
+
+  var roomy = Player.at_opening_rules(21, (100, 30))
+  expect roomy.press("\r").contains("Which job do you") and roomy.frame().runs() == expected.runs()
 }
 
 test "in the middle of a game, q asks first, and the game waits" {

@@ -1,10 +1,56 @@
 // What you're shown of a move before you count with it.
 import random
 import ../cards { Card }
-import ../helpers/keystrokes { right, skip_children, skip_count }
+import ../helpers/keystrokes { down, play_turn, right, skip_children, skip_count, up }
 import ../helpers/player { Player }
-import ../helpers/reading { cards_after, detail, marked }
+import ../helpers/reading { cards_after, detail, headline, marked }
 import ../rhyme { Phrase }
+
+// Returns the phrases that have this word after them, which is "in" or "out".
+fn phrases_marked(word: Str, screen: Str) -> List<Phrase> {
+  // The cards on either side of the rhyme have words of their own.
+  entries = screen.lines().map(line => {
+    line.pad_end(80).char_list()[20..60].map(letter => "{letter}").join("")
+  })
+
+  Phrase.all.filter(phrase => {
+    entries.any(entry => entry.contains(phrase.words()) and entry.trim().ends_with(" {word}"))
+  })
+}
+
+test "a preview says how many ways land on its card, and ↓ and ↑ both go on to the next way" {
+  var player = Player.new(21)
+  first = player.press("1113")
+  expect headline(first) == "This count knocks out the Igloo. There are 3 ways to land there."
+  expect first.contains("The rhyme: 9 beats, clockwise")
+  expect phrases_marked("out", first) == [] and phrases_marked("in", first) == [:plum_stone]
+
+  second = player.press(down)
+  expect phrases_marked("out", second) == [:astronaut] and phrases_marked("in", second) == [:jelly]
+
+  third = player.press(up)
+  expect phrases_marked("out", third) == [:astronaut]
+  expect phrases_marked("in", third) == [:turn_around]
+  expect third.contains("The rhyme: 7 beats, anticlockwise")
+  expect player.press(down) == first
+}
+
+test "a preview says nothing about ways if there's only one" {
+  var player = Player.new(21)
+  expect headline(player.press("111{right}")) == "This count knocks out the Frog."
+}
+
+test "if you pick the rhyme's only line, you're asked for a spare to swap in" {
+  var player = Player.new(21)
+  _ = player.press("111{play_turn}")
+  expect player.round().position().rhyme.lines == [:tinker_tailor]
+
+  screen = player.press("1")
+  expect headline(screen)
+    == "Your turn. The rhyme needs at least one line. Pick a spare to swap in."
+  expect player.press("\r") == screen
+  expect headline(player.press("2")) == "This count knocks out your own ♥ Snail."
+}
 
 test "a preview warns of what the next child could reach after your move, and not before it" {
   (hopes, at_risk) = each(("455", "Wizard, Caravan, Cat"), ("111", "Pirate"))
