@@ -2,10 +2,11 @@
 import random { Rng }
 import ./cards { Future }
 import ./children { Child, Playmates }
-import ./game { Game, Outcome, you }
-import ./playground { ChildSeat, seat_after }
+import ./game { Game, Outcome }
+import ./playground
 import ./round { Round }
 import ./rules { Topic }
+import ./seating { ChildSeat, seat_after, you }
 import ./wish { Wish }
 
 pub type Scene = wishing(Wish) | playing(Round)
@@ -143,6 +144,6 @@ pub fn App.deal_again(edit self) {
     and (next.ground.your_watcher == seat_after(you)) == (game_number % 2 == 1)
 
   @earlier = @outcomes()
-  first = @earlier.size % playground.seat_count
+  first = @earlier.size % seating.seat_count
   @scene = :wishing(Wish.new(playground.deal(edit @rng, first, your_watcher(@earlier.size))))
 }

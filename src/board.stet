@@ -2,12 +2,12 @@
 // handed those, what the children say doesn't belong here, but in chatter.stet.
 import extra/tui { Frame, Run }
 import ./cards { Card, Future }
-import ./game { you }
 import ./paint { card_name, column, news_row, players_row, run }
 import ./picker { Picker }
-import ./playground { Turn, seat_after }
+import ./playground { Turn }
 import ./rhyme { Move }
 import ./ring { Marks }
+import ./seating { seat_after, you }
 import ./sight { Selection, Sight, Stage, selection_for }
 import ./slate
 

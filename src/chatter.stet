@@ -2,10 +2,9 @@
 // chooses their words is handed nobody's hopes, and nor is it handed the page, which shows yours.
 import extra/tui { Frame, Run }
 import ./cards { Card, Kind }
-import ./game { you }
 import ./gossip { Guess }
 import ./paint { card_name, column, news_row, players_row, run }
-import ./playground { Seat, seats }
+import ./seating { Seat, seats, you }
 import ./sight { Sight }
 
 pub fn draw(edit page: Frame, seen: Sight, guesses: [Guess]) {

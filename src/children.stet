@@ -2,8 +2,9 @@
 import random { Rng }
 import ./cards { Future }
 import ./odds { Odds }
-import ./playground { Playground, Seat, seat_after }
+import ./playground { Playground }
 import ./rhyme { Move }
+import ./seating { Seat, seat_after }
 
 // - `memory` is how many of each player's latest counts the child remembers.
 // - `suspicion` is how much they read into each of those.

@@ -1,9 +1,9 @@
 // Draws the end of a game: the fortune, everyone's hopes, your bets and who won.
 import extra/tui { Frame, Run }
 import ./cards { Card }
-import ./game { Outcome, you }
+import ./game { Outcome }
 import ./paint { card_name, run }
-import ./playground { Seat, seats }
+import ./seating { Seat, seats, you }
 import ./slip
 
 const verdict_row = slip.height + 1

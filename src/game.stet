@@ -3,10 +3,9 @@ import random
 import ./cards { Card, Future }
 import ./children { Playmates }
 import ./gossip { Guess }
-import ./playground { ChildSeat, Playground, Seat, Turn, seat_count, seats }
+import ./playground { Playground, Turn }
 import ./rhyme { Move }
-
-pub const you: Seat = 0
+import ./seating { ChildSeat, Seat, seat_count, seats, you }
 
 type Secrets { hopes: [Future; 2], fancy_seed: u64 }
 
@@ -87,7 +86,7 @@ pub spec fn Game.follows(self, before: Game, move: Move) -> Bool {
     and @ground.dealt == was.dealt
     and @ground.your_watcher == was.your_watcher
     and @ground.position == was.position.after(move)
-    and @ground.to_move == playground.seat_after(was.to_move)
+    and @ground.to_move == seating.seat_after(was.to_move)
     and @ground.turns == was.turns + [Turn { seat: was.to_move, before: was.position, move }]
 }
 
@@ -164,14 +163,14 @@ pub fn Outcome.watcher_of(self, seat: Seat) -> Seat {
   claim (result == you) == (seat != you and seat != @your_watcher)
 
   if seat == you { return @your_watcher }
-  if seat == @your_watcher { playground.other_child(@your_watcher) } else { you }
+  if seat == @your_watcher { seating.other_child(@your_watcher) } else { you }
 }
 
 pub fn Outcome.watched_by(self, watcher: Seat) -> Seat {
   // Everyone watches exactly one player.
   claim every seat: Seat { (@watcher_of(seat) == watcher) == (seat == result) }
 
-  if watcher == you { return playground.other_child(@your_watcher) }
+  if watcher == you { return seating.other_child(@your_watcher) }
   if watcher == @your_watcher { you } else { @your_watcher }
 }
 

@@ -2,7 +2,8 @@
 // give away the speaker's own hopes.
 import ./cards { Card, Kind }
 import ./children { Playmates }
-import ./playground { Playground, Seat, seats }
+import ./playground { Playground }
+import ./seating { Seat, seats }
 
 // A child only names a card that's this much likelier than every other of its kind.
 const clear_lead = 0.02

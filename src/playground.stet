@@ -3,15 +3,7 @@ import random { Rng }
 import ./cards { Card, Kind }
 import ./circle { Circle, Count }
 import ./rhyme { Move, Rhyme }
-
-pub const seat_count = 3
-pub type Seat = Int where 0 <= it < seat_count
-pub type ChildSeat = Int where 1 <= it < seat_count
-pub const seats: List<Seat> = [0, 1, 2]
-
-pub fn seat_after(seat: Seat) -> Seat { (seat + 1) % seat_count }
-
-pub fn other_child(seat: ChildSeat) -> ChildSeat { seat_count - seat }
+import ./seating { ChildSeat, Seat, other_child, seat_after }
 
 pub data Position { circle: Circle, rhyme: Rhyme }
 

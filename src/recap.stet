@@ -3,11 +3,11 @@
 import extra/tui { Frame, Run }
 import ./board
 import ./cards { Card, Future }
-import ./game { you }
 import ./paint { card_name, news_row, run }
-import ./playground { Position, Seat }
+import ./playground { Position }
 import ./rhyme { Move }
 import ./ring { Marks }
+import ./seating { Seat, you }
 import ./sight { Sight }
 import ./slate
 

@@ -4,11 +4,12 @@ part lemmas/round
 
 import ./cards { Future }
 import ./circle { Direction }
-import ./game { Game, Outcome, you }
+import ./game { Game, Outcome }
 import ./gossip { Guess }
 import ./picker { Picker, Step }
-import ./playground { Position, Seat }
+import ./playground { Position }
 import ./rhyme { Move, Phrase }
+import ./seating { Seat, you }
 import ./sight { Selection, Sight, Stage, selection_for }
 
 pub type Round {

@@ -5,6 +5,7 @@ import ./children { Playmates }
 import ./picker { Picker }
 import ./playground { Playground, Position, Turn }
 import ./rhyme { Move, Phrase }
+import ./seating { seat_count }
 
 // The phrases that you've picked. A line alone is removed, a spare is added, and both are swapped.
 pub data Selection { line: Phrase? = none, spare: Phrase? = none }
@@ -52,7 +53,7 @@ pub fn Sight.proposal(self) -> Move? { @stage.proposal(@ground.position) }
 
 // Returns the players' names, by seat.
 pub fn Sight.names(self) -> List<Text> {
-  claim result.size == playground.seat_count and result[0] == "You"
+  claim result.size == seat_count and result[0] == "You"
   claim every seat in 1..result.size { result[seat] == @playmates[seat - 1].title }
 
   ["You", @playmates[0].title, @playmates[1].title]

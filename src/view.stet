@@ -5,14 +5,13 @@ import ./app { App }
 import ./board
 import ./chatter
 import ./ending
-import ./game { you }
 import ./keys { is_pressed }
 import ./paint { page_height, page_width }
 import ./picker { Step }
-import ./playground { seat_count }
 import ./recap
 import ./round { Round }
 import ./rules
+import ./seating { seat_count, you }
 import ./wish { Wish }
 
 // This runs again after every key or timer, so change the state only inside a handler.

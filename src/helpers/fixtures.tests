@@ -1,8 +1,9 @@
 // A game that's laid out by hand, for tests.
 import ../cards { Card, Future }
-import ../game { Game, you }
-import ../playground { ChildSeat, Playground, Seat }
+import ../game { Game }
+import ../playground { Playground }
 import ../rhyme { Move, Rhyme }
+import ../seating { ChildSeat, Seat, you }
 
 const dealt: List<Card> = [
   :tinker,

@@ -1,9 +1,9 @@
 // What each count was played for: the hopes that are shown, or kept secret, as you look back.
 import ../cards { Card }
-import ../game { you }
 import ../helpers/keystrokes { escape, first_move, left, play_turn, skip_chant, up }
 import ../helpers/player { Player }
 import ../helpers/reading { cards_after, cards_in, headline, hoped_for, marked }
+import ../seating { you }
 
 // Returns the line that's about the hopes of this count's player.
 fn hopes_line(screen: Str) -> Text {

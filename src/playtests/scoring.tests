@@ -1,9 +1,9 @@
 // Secrets, stars, winners and the tally of wins, as the ending shows them.
 import ../cards { Card, Future }
-import ../game { you }
 import ../helpers/keystrokes { backspace, first_move, play_turn }
 import ../helpers/player { Player }
 import ../helpers/reading { hoped_for }
+import ../seating { you }
 
 // Returns this player's stars and secrets, in the game that has just ended.
 fn Player.score(self, name: Str) -> (Size, Size) {
