@@ -6,7 +6,7 @@ import ./game { Game, Outcome }
 import ./playground
 import ./round { Round }
 import ./rules { Topic }
-import ./seating { ChildSeat, seat_after, you }
+import ./seating { ByChild, ChildSeat, seat_after, you }
 import ./wish { Wish }
 
 pub type Scene = wishing(Wish) | playing(Round)
@@ -33,7 +33,7 @@ pub fn App.new(seed: u64) -> App {
   var rng = random.new(seed)
   playmates = rng.sample(Child.all, 2)
   scene = Scene.wishing(Wish.new(playground.deal(edit rng, you, your_watcher(0))))
-  App { scene, playmates: [playmates[0], playmates[1]], rng }
+  App { scene, playmates: ByChild(playmates[0], playmates[1]), rng }
 }
 
 pub fn App.start_game(edit self, hopes: Future) {

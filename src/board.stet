@@ -7,7 +7,7 @@ import ./picker { Picker }
 import ./playground { Turn }
 import ./rhyme { Move }
 import ./ring { Marks }
-import ./seating { seat_after, you }
+import ./seating { ChildSeat, seat_after, you }
 import ./sight { Selection, Sight, Stage, selection_for }
 import ./slate
 
@@ -18,8 +18,8 @@ pub fn draw(edit page: Frame, seen: Sight, hopes: Future) {
   // You're always told that you watch the child who isn't watching you.
   claim draw_whom_you_watch called
   claim before draw_whom_you_watch(_, name) {
-    every at, child in seen.playmates {
-      if at + 1 != seen.ground.your_watcher { name == child.title }
+    every seat: ChildSeat {
+      if seat != seen.ground.your_watcher { name == seen.playmates.at(seat).title }
     }
   }
 

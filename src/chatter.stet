@@ -4,7 +4,7 @@ import extra/tui { Frame, Run }
 import ./cards { Card, Kind }
 import ./gossip { Guess }
 import ./paint { card_name, column, news_row, players_row, run }
-import ./seating { Seat, seats, you }
+import ./seating { ChildSeat, child_seats, you }
 import ./sight { Sight }
 
 pub fn draw(edit page: Frame, seen: Sight, guesses: [Guess]) {
@@ -49,17 +49,17 @@ fn taunt(seen: Sight, guesses: [Guess], target: Card) -> List<Run> {
   [
     run("“I bet {who_wants} that "),
     card_name(target),
-    run(". {seen.playmates[speaker - 1].taunt()}”"),
+    run(". {seen.playmates.at(speaker).taunt()}”"),
   ]
 }
 
 fn guess_rows(seen: Sight, guesses: [Guess]) -> Frame {
-  var rows = Frame.new((paint.page_width, seen.playmates.size))
-  for seat in seats[1..] { draw_guesses(edit rows, seen, guesses, seat) }
+  var rows = Frame.new((paint.page_width, child_seats.size))
+  for row, seat in child_seats { draw_guesses(edit rows, row, seen, guesses, seat) }
   rows
 }
 
-fn label(seen: Sight, seat: Seat) -> List<Run> {
+fn label(seen: Sight, seat: ChildSeat) -> List<Run> {
   name = seen.names()[seat]
   if seat == seen.ground.your_watcher {
     [run("◉ {name} (watcher)", paint.strong), run(" bets")]
@@ -68,8 +68,7 @@ fn label(seen: Sight, seat: Seat) -> List<Run> {
   }
 }
 
-fn draw_guesses(edit rows: Frame, seen: Sight, guesses: [Guess], seat: Seat) {
-  row = seat - 1
+fn draw_guesses(edit rows: Frame, row: Int, seen: Sight, guesses: [Guess], seat: ChildSeat) {
   rows.put_row(2, row, label(seen, seat))
   theirs = guesses.filter(guess => guess.guesser == seat and guess.about == you)
   for kind in Kind.all {

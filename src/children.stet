@@ -4,7 +4,7 @@ import ./cards { Future }
 import ./odds { Odds }
 import ./playground { Playground }
 import ./rhyme { Move }
-import ./seating { Seat, seat_after }
+import ./seating { ByChild, Seat, seat_after }
 
 // - `memory` is how many of each player's latest counts the child remembers.
 // - `suspicion` is how much they read into each of those.
@@ -18,8 +18,7 @@ pub table Child | title: Str | nature: Str | memory: Size | suspicion: F64 | spi
   otis  | "Otis"  | "daydreams"             | 1 | 17.0 | 0.5 | 0.12
 }
 
-// The children in seats 1 and 2.
-pub type Playmates = [Child; 2]
+pub type Playmates = ByChild<Child>
 
 pub fn Child.taunt(self) -> Text {
   match self {

@@ -5,9 +5,9 @@ import ./children { Playmates }
 import ./gossip { Guess }
 import ./playground { Playground, Turn }
 import ./rhyme { Move }
-import ./seating { ChildSeat, Seat, seat_count, seats, you }
+import ./seating { ByChild, ChildSeat, Seat, seat_count, seats, you }
 
-type Secrets { hopes: [Future; 2], fancy_seed: u64 }
+type Secrets { hopes: ByChild<Future>, fancy_seed: u64 }
 
 // Each child draws from all the cards, so they may share a hope with each other, or with you.
 fn draw_secrets(dealt: [Card], seed: u64) -> Secrets {
@@ -15,7 +15,7 @@ fn draw_secrets(dealt: [Card], seed: u64) -> Secrets {
   futures = cards.futures(dealt)
   first = futures[rng.below(futures.size)]
   second = futures[rng.below(futures.size)]
-  Secrets { hopes: [first, second], fancy_seed: rng.next() }
+  Secrets { hopes: ByChild(first, second), fancy_seed: rng.next() }
 }
 
 pub type Game {
@@ -36,7 +36,7 @@ pub fn Game.new(ground: Playground, playmates: Playmates, your_hopes: Future, se
 
 // Returns the hopes that the player in this seat plays for, and is scored on.
 pub spec fn Game.hopes_of(self, seat: Seat) -> Future {
-  if seat == you { @your_hopes } else { @secrets.hopes[seat - 1] }
+  if seat == you { @your_hopes } else { @secrets.hopes.at(seat) }
 }
 
 pub fn Game.is_over(self) -> Bool { @ground.position.circle.is_settled() }
@@ -47,7 +47,7 @@ pub fn Game.child_move(self) -> Move {
 
   // The child in that seat chooses it, for the hopes that they'll be scored on.
   claim before children.Child.choose(child, seen, hopes, _) {
-    child == @playmates[@ground.to_move - 1]
+    child == @playmates.at(@ground.to_move)
       and seen == @ground
       and hopes == @hopes_of(@ground.to_move)
   }
@@ -62,9 +62,9 @@ pub fn Game.child_move(self) -> Move {
     every move in position.rhyme.moves() { own.has(position.landing(move)) }
   }
 
-  at = @ground.to_move - 1
+  seat = @ground.to_move
   var fancies = random.stream(@secrets.fancy_seed, @ground.turns.size)
-  @playmates[at].choose(@ground, @secrets.hopes[at], edit fancies)
+  @playmates.at(seat).choose(@ground, @secrets.hopes.at(seat), edit fancies)
 }
 
 pub spec fn Game.is_same_but_for_your_hopes(self, other: Game) -> Bool {
@@ -126,7 +126,7 @@ pub fn Game.outcome(self, your_bets: Future) -> Outcome? {
   if not @is_over() { return none }
   Outcome {
     fortune: @ground.position.circle.fortune(),
-    hopes: [@your_hopes, @secrets.hopes[0], @secrets.hopes[1]],
+    hopes: [@your_hopes, @secrets.hopes.first, @secrets.hopes.second],
     your_watcher: @ground.your_watcher,
     your_bets,
     guesses: gossip.guesses(@ground, @playmates),

@@ -8,7 +8,7 @@ fn dealt_game(seed: Int) -> Game {
   futures = cards.futures(ground.dealt)
   hopes = futures[rng.below(futures.size)]
   playmates = rng.sample(Child.all, 2)
-  Game.new(ground, [playmates[0], playmates[1]], hopes, rng.next())
+  Game.new(ground, ByChild(playmates[0], playmates[1]), hopes, rng.next())
 }
 
 // A careless player picks any move, and a cagey one any that spares their hopes. An eager one
@@ -130,7 +130,7 @@ test "a spiteful child goes for what you seem to want more often than a mild one
 }
 
 fn would_spoil(child: Child, game: Game) -> Bool {
-  move = Game { ..game, playmates: [child, child] }.child_move()
+  move = Game { ..game, playmates: ByChild(child, child) }.child_move()
   game.your_hopes.has(game.ground.position.landing(move))
 }
 

@@ -3,7 +3,7 @@
 import ./cards { Card, Kind }
 import ./children { Playmates }
 import ./playground { Playground }
-import ./seating { Seat, seats }
+import ./seating { Seat, child_seats, seats }
 
 // A child only names a card that's this much likelier than every other of its kind.
 const clear_lead = 0.02
@@ -12,10 +12,9 @@ pub data Guess { guesser: Seat, about: Seat, card: Card, percent: Int }
 
 pub fn guesses(ground: Playground, playmates: Playmates) -> List<Guess> {
   var all = List<Guess>()
-  for at, child in playmates {
-    guesser = at + 1
+  for guesser in child_seats {
     for about in seats.filter(seat => seat != guesser) {
-      belief = child.belief(ground, about)
+      belief = playmates.at(guesser).belief(ground, about)
       for kind in Kind.all {
         ranked = cards.of_kind(ground.dealt, kind).sorted_by(card => -belief.chance(card))
         best = belief.chance(ranked[0])

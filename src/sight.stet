@@ -5,7 +5,7 @@ import ./children { Playmates }
 import ./picker { Picker }
 import ./playground { Playground, Position, Turn }
 import ./rhyme { Move, Phrase }
-import ./seating { seat_count }
+import ./seating { ChildSeat, seat_count }
 
 // The phrases that you've picked. A line alone is removed, a spare is added, and both are swapped.
 pub data Selection { line: Phrase? = none, spare: Phrase? = none }
@@ -54,7 +54,7 @@ pub fn Sight.proposal(self) -> Move? { @stage.proposal(@ground.position) }
 // Returns the players' names, by seat.
 pub fn Sight.names(self) -> List<Text> {
   claim result.size == seat_count and result[0] == "You"
-  claim every seat in 1..result.size { result[seat] == @playmates[seat - 1].title }
+  claim every seat: ChildSeat { result[seat] == @playmates.at(seat).title }
 
-  ["You", @playmates[0].title, @playmates[1].title]
+  ["You", @playmates.first.title, @playmates.second.title]
 }

@@ -6,6 +6,7 @@ import ./paint { run }
 import ./picker { Picker, Step }
 import ./playground { Playground }
 import ./ring { Marks }
+import ./seating { ChildSeat, child_seats }
 
 pub type Wish { pub readonly ground: Playground, hopes: Picker }
   // You pick from the cards in the circle.
@@ -27,8 +28,8 @@ pub fn Wish.draw(self, edit page: Frame, playmates: Playmates) {
   // You're always told that the child in the watcher's seat watches you, and you watch the other.
   claim draw_watchers called
   claim before draw_watchers(_, watcher, watched) {
-    every at, child in playmates {
-      child == if at + 1 == @ground.your_watcher { watcher } else { watched }
+    every seat: ChildSeat {
+      playmates.at(seat) == if seat == @ground.your_watcher { watcher } else { watched }
     }
   }
 
@@ -41,9 +42,10 @@ pub fn Wish.draw(self, edit page: Frame, playmates: Playmates) {
   paint.centered(edit page, 18, [
     run("Keep your three hopes in the circle, and don't let on which they are."),
   ])
-  for at, child in playmates {
-    lead = if at == 0 { "You're playing with " } else { "and with " }
-    paint.centered(edit page, 19 + at, [
+  for row, seat in child_seats {
+    child = playmates.at(seat)
+    lead = if row == 0 { "You're playing with " } else { "and with " }
+    paint.centered(edit page, 19 + row, [
       run(lead),
       run(child.title, paint.strong),
       run(", who {child.nature}"),
@@ -52,8 +54,8 @@ pub fn Wish.draw(self, edit page: Frame, playmates: Playmates) {
 
   draw_watchers(
     edit page,
-    playmates[@ground.your_watcher - 1],
-    playmates[@ground.child_you_watch() - 1],
+    playmates.at(@ground.your_watcher),
+    playmates.at(@ground.child_you_watch()),
   )
   paint.key_help(edit page, [
     ("1-5", "choose"),

@@ -3,7 +3,7 @@ import ../cards { Card, Future }
 import ../game { Game }
 import ../playground { Playground }
 import ../rhyme { Move, Rhyme }
-import ../seating { ChildSeat, Seat, you }
+import ../seating { ByChild, ChildSeat, Seat, you }
 
 const dealt: List<Card> = [
   :tinker,
@@ -31,7 +31,7 @@ pub fn ground(first: Seat = 0, your_watcher: ChildSeat = 1) -> Playground {
 }
 
 pub fn new_game(first: Seat = 0, seed: u64 = 1, your_watcher: ChildSeat = 1) -> Game {
-  Game.new(ground(first, your_watcher), [:mina, :alfie], hopes, seed)
+  Game.new(ground(first, your_watcher), ByChild(:mina, :alfie), hopes, seed)
 }
 
 // Plays to the end, by your first move on your turns and by the children's own on theirs. Returns

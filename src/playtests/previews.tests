@@ -115,7 +115,7 @@ fn Player.check_previews(edit self) -> List<Text> {
     expect marked('!', screen) == Set.of(reachable)
 
     at_risk = current.game.your_hopes.cards().filter(hope => reachable.has(hope))
-    lead = "Then {current.game.playmates[0].title} can reach each ! card"
+    lead = "Then {current.game.playmates.first.title} can reach each ! card"
     expect detail(screen)
       == if remaining.size == 3 {
         "It's the last count of the game."
