@@ -27,7 +27,7 @@ fn your_watcher(games_finished: Size) -> ChildSeat { 1 + games_finished % 2 }
 
 pub fn App.new(seed: u64) -> App {
   claim result.scene is :wishing(first) and first.ground.to_move == you
-  claim result.scene is :wishing(first) and first.ground.your_watcher == seat_after(you)
+  claim result.scene is :wishing(first) and first.ground.watchers.yours == seat_after(you)
   claim result.outcomes().is_empty()
 
   var rng = random.new(seed)
@@ -141,7 +141,7 @@ pub fn App.deal_again(edit self) {
   // The child after you watches you in each odd-numbered game, and in no other.
   spec game_number = (old self).outcomes().size + 1
   claim @scene is :wishing(next)
-    and (next.ground.your_watcher == seat_after(you)) == (game_number % 2 == 1)
+    and (next.ground.watchers.yours == seat_after(you)) == (game_number % 2 == 1)
 
   @earlier = @outcomes()
   first = @earlier.size % seating.seat_count

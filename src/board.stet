@@ -19,7 +19,7 @@ pub fn draw(edit page: Frame, seen: Sight, hopes: Future) {
   claim draw_whom_you_watch called
   claim before draw_whom_you_watch(_, name) {
     every seat: ChildSeat {
-      if seat != seen.ground.your_watcher { name == seen.playmates.at(seat).title }
+      if seat != seen.ground.watchers.yours { name == seen.playmates.at(seat).title }
     }
   }
 
@@ -75,7 +75,7 @@ pub fn draw(edit page: Frame, seen: Sight, hopes: Future) {
   }
 
   draw_your_hopes(edit page, seen, hopes)
-  draw_whom_you_watch(edit page, seen.names()[seen.ground.child_you_watch()])
+  draw_whom_you_watch(edit page, seen.names()[seen.ground.watchers.child_you_watch()])
   var keys = stage_keys(seen.stage)
   if not seen.ground.turns.is_empty() { keys.push(("l", "look back")) }
   paint.key_help(edit page, keys + [("?", "rules"), ("q", "quit")])
@@ -187,7 +187,7 @@ fn draw_result(edit page: Frame, seen: Sight, hopes: Future, turn: Turn) {
 }
 
 fn draw_betting(edit page: Frame, seen: Sight, hopes: Future, bets: Picker) {
-  child = seen.names()[seen.ground.child_you_watch()]
+  child = seen.names()[seen.ground.watchers.child_you_watch()]
   draw_ring(edit page, seen, hopes, Marks { finger: bets.card_at_cursor() })
   paint.centered(edit page, 5, [
     run("Which {bets.kind().name} did {child} secretly hope for?", paint.strong),

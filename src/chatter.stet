@@ -61,7 +61,7 @@ fn guess_rows(seen: Sight, guesses: [Guess]) -> Frame {
 
 fn label(seen: Sight, seat: ChildSeat) -> List<Run> {
   name = seen.names()[seat]
-  if seat == seen.ground.your_watcher {
+  if seat == seen.ground.watchers.yours {
     [run("◉ {name} (watcher)", paint.strong), run(" bets")]
   } else {
     [run("  {name}", paint.strong), run(" bets you want")]

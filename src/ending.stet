@@ -3,7 +3,7 @@ import extra/tui { Frame, Run }
 import ./cards { Card }
 import ./game { Outcome }
 import ./paint { card_name, run }
-import ./seating { Seat, seats, you }
+import ./seating { Seat, Watchers, seats, you }
 import ./slip
 
 const verdict_row = slip.height + 1
@@ -24,7 +24,7 @@ pub fn draw(edit page: Frame, names: [Text], outcome: Outcome, outcomes: [Outcom
     page.put(70, row, wins.with_noun("win", "wins"), paint.plain)
   }
 
-  paint.centered(edit page, verdict_row + 4, [run(who_watched_whom(outcome, names))])
+  paint.centered(edit page, verdict_row + 4, [run(who_watched_whom(outcome.watchers, names))])
   paint.centered(edit page, verdict_row + 5, [run(your_bets(outcome, names))])
   paint.centered(edit page, verdict_row + 6, [run(extra_stars(outcome, names), paint.hope)])
   paint.centered(edit page, verdict_row + 7, [
@@ -44,17 +44,17 @@ fn fate(outcome: Outcome, seat: Seat, hope: Card) -> List<Run> {
   [run("★ ", paint.hope), Run { ..card_name(hope), text: title }]
 }
 
-fn who_watched_whom(outcome: Outcome, names: [Text]) -> Text {
-  sentences = [you, outcome.watched_by(you), outcome.watcher_of(you)].map(seat => {
+fn who_watched_whom(watchers: Watchers, names: [Text]) -> Text {
+  sentences = [you, watchers.watched_by(you), watchers.watcher_of(you)].map(seat => {
     watched = if seat == you { "you" } else { names[seat] }
-    "{names[outcome.watcher_of(seat)]} watched {watched}."
+    "{names[watchers.watcher_of(seat)]} watched {watched}."
   })
 
   sentences.join(" ")
 }
 
 fn your_bets(outcome: Outcome, names: [Text]) -> Text {
-  child = outcome.watched_by(you)
+  child = outcome.watchers.watched_by(you)
   bets = outcome.your_bets.cards().map(bet => {
     if outcome.hopes[child].has(bet) { "{bet.title} is right" } else { "{bet.title} is wrong" }
   })
@@ -67,7 +67,7 @@ fn extra_stars(outcome: Outcome, names: [Text]) -> Text {
     [] => ""
     [earner] => {
       earns = if earner == you { "You earn" } else { "{names[earner]} earns" }
-      watched = outcome.watched_by(earner)
+      watched = outcome.watchers.watched_by(earner)
       whose = if watched == you { "your" } else { "{names[watched]}'s" }
       "{earns} an extra star for naming all three of {whose} hopes."
     }

@@ -1,12 +1,14 @@
 import ./cards { Future }
 import ./gossip { Guess }
 import ./helpers/fixtures
+import ./seating { Watchers }
 
 const lucky = Future { job: :spy, home: :igloo, pet: :cat }
 const unlucky = Future { job: :baker, home: :boot, pet: :owl }
+const watchers = Watchers { yours: 1 }
 
 fn verdict_on(hopes: [Future; 3]) -> Text {
-  verdict(Outcome { fortune: lucky, hopes, your_watcher: 1, your_bets: fixtures.bets }, [
+  verdict(Outcome { fortune: lucky, hopes, watchers, your_bets: fixtures.bets }, [
     "You", "Mina", "Otis",
   ])
 }
@@ -24,7 +26,7 @@ test "a hope shows whether it came true, and whether it was kept secret" {
   outcome = Outcome {
     fortune: lucky,
     hopes: [lucky, lucky, unlucky],
-    your_watcher: 1,
+    watchers,
     your_bets: fixtures.bets,
     guesses: [caught],
   }
@@ -40,14 +42,14 @@ test "each player's row has their own hopes, and their wins so far" {
   latest = Outcome {
     fortune: lucky,
     hopes: [unlucky, lucky, mixed],
-    your_watcher: 1,
+    watchers,
     your_bets: Future { ..fixtures.bets, pet: :frog },
   }
 
   earlier = Outcome {
     fortune: lucky,
     hopes: [unlucky, lucky, lucky],
-    your_watcher: 1,
+    watchers,
     your_bets: fixtures.bets,
   }
 
@@ -72,7 +74,7 @@ fn rows_after(your_bets: Future, right_children: [Seat]) -> List<Text> {
     guesses += longest.cards().map(card => Guess { guesser, about: guesser - 1, card, percent: 50 })
   }
 
-  outcome = Outcome { fortune: lucky, hopes: [longest; 3], your_watcher: 1, your_bets, guesses }
+  outcome = Outcome { fortune: lucky, hopes: [longest; 3], watchers, your_bets, guesses }
   var page = paint.new_page()
   draw(edit page, ["You", "Alfie", "Poppy"], outcome, [outcome])
   page.text().lines()[verdict_row + 1..].map(line => "{line.trim()}")

@@ -5,7 +5,7 @@ import ./children { Playmates }
 import ./gossip { Guess }
 import ./playground { Playground, Turn }
 import ./rhyme { Move }
-import ./seating { ByChild, ChildSeat, Seat, seat_count, seats, you }
+import ./seating { ByChild, Seat, Watchers, seat_count, seats, you }
 
 type Secrets { hopes: ByChild<Future>, fancy_seed: u64 }
 
@@ -84,7 +84,7 @@ pub spec fn Game.follows(self, before: Game, move: Move) -> Bool {
   was = before.ground
   identical(self, Game { ..before, ground: @ground })
     and @ground.dealt == was.dealt
-    and @ground.your_watcher == was.your_watcher
+    and @ground.watchers == was.watchers
     and @ground.position == was.position.after(move)
     and @ground.to_move == seating.seat_after(was.to_move)
     and @ground.turns == was.turns + [Turn { seat: was.to_move, before: was.position, move }]
@@ -102,7 +102,7 @@ pub fn Game.play(edit self, move: Move) {
 pub data Outcome {
   fortune: Future,
   hopes: [Future; seat_count],
-  your_watcher: ChildSeat,
+  watchers: Watchers,
   your_bets: Future,
   guesses: List<Guess> = [],
 }
@@ -117,8 +117,8 @@ pub fn Game.outcome(self, your_bets: Future) -> Outcome? {
       and (every card: Card {
         outcome.fortune.has(card) == @ground.position.circle.standing.has(card)
       })
-      and outcome.your_watcher == @ground.your_watcher
-      and outcome.watched_by(you) == @ground.child_you_watch()
+      and outcome.watchers == @ground.watchers
+      and outcome.watchers.watched_by(you) == @ground.watchers.child_you_watch()
       and outcome.your_bets == your_bets
       and outcome.guesses == gossip.guesses(@ground, @playmates)
   }
@@ -127,7 +127,7 @@ pub fn Game.outcome(self, your_bets: Future) -> Outcome? {
   Outcome {
     fortune: @ground.position.circle.fortune(),
     hopes: [@your_hopes, @secrets.hopes.first, @secrets.hopes.second],
-    your_watcher: @ground.your_watcher,
+    watchers: @ground.watchers,
     your_bets,
     guesses: gossip.guesses(@ground, @playmates),
   }
@@ -148,35 +148,20 @@ pub fn Outcome.has_extra_star(self, seat: Seat) -> Bool {
   // It takes naming all three hopes of the player that they watch.
   claim every player: Seat {
     hoped = @hopes[player]
-    if @watcher_of(player) == seat {
+    if @watchers.watcher_of(player) == seat {
       result == every hope in [hoped.job, hoped.home, hoped.pet] { @names(seat, player, hope) }
     }
   }
 
-  @secrets_kept(@watched_by(seat)) == 0
-}
-
-pub fn Outcome.watcher_of(self, seat: Seat) -> Seat {
-  // Nobody watches themselves. You watch the child who isn't watching you, and nobody else.
-  claim result != seat
-  claim if seat == you { result == @your_watcher }
-  claim (result == you) == (seat != you and seat != @your_watcher)
-
-  if seat == you { return @your_watcher }
-  if seat == @your_watcher { seating.other_child(@your_watcher) } else { you }
-}
-
-pub fn Outcome.watched_by(self, watcher: Seat) -> Seat {
-  // Everyone watches exactly one player.
-  claim every seat: Seat { (@watcher_of(seat) == watcher) == (seat == result) }
-
-  if watcher == you { return seating.other_child(@your_watcher) }
-  if watcher == @your_watcher { you } else { @your_watcher }
+  @secrets_kept(@watchers.watched_by(seat)) == 0
 }
 
 // Returns whether this card is among one player's final guesses about another.
 spec fn Outcome.names(self, guesser: Seat, about: Seat, card: Card) -> Bool {
-  if guesser == you { return about == @watched_by(you) and @your_bets.has(card) }
+  if guesser == you {
+    return about == @watchers.watched_by(you) and @your_bets.has(card)
+  }
+
   any guess in @guesses {
     guess.guesser == guesser and guess.about == about and guess.card == card
   }
@@ -184,29 +169,30 @@ spec fn Outcome.names(self, guesser: Seat, about: Seat, card: Card) -> Bool {
 
 pub fn Outcome.is_secret(self, seat: Seat, hope: Card) -> Bool {
   // Only the watcher can take a secret from its owner, and they do so by naming it.
-  claim result == not @names(@watcher_of(seat), seat, hope)
+  claim result == not @names(@watchers.watcher_of(seat), seat, hope)
 
-  watcher = @watcher_of(seat)
+  watcher = @watchers.watcher_of(seat)
   if watcher == you { return not @your_bets.has(hope) }
   not @guesses.any(guess => guess.guesser == watcher and guess.about == seat and guess.card == hope)
 }
 
 pub fn Outcome.secrets_kept(self, seat: Seat) -> Size {
   spec hoped = @hopes[seat]
-  claim result
-    == [hoped.job, hoped.home, hoped.pet].count(hope => not @names(@watcher_of(seat), seat, hope))
+  claim result == [hoped.job, hoped.home, hoped.pet].count(
+    hope => not @names(@watchers.watcher_of(seat), seat, hope)
+  )
 
   @hopes[seat].cards().count(hope => @is_secret(seat, hope))
 }
 
 // Whatever anyone but a player's watcher had guessed, that player would have the same secrets.
 pub proof fn only_the_watcher_counts(one: Outcome, other: Outcome, seat: Seat) {
-  require one.hopes == other.hopes and one.your_watcher == other.your_watcher
-  require if one.watcher_of(seat) == you {
+  require one.hopes == other.hopes and one.watchers == other.watchers
+  require if one.watchers.watcher_of(seat) == you {
     one.your_bets == other.your_bets
   } else {
-    one.guesses.filter(guess => guess.guesser == one.watcher_of(seat))
-      == other.guesses.filter(guess => guess.guesser == one.watcher_of(seat))
+    one.guesses.filter(guess => guess.guesser == one.watchers.watcher_of(seat))
+      == other.guesses.filter(guess => guess.guesser == one.watchers.watcher_of(seat))
   }
 
   claim every hope: Card { one.is_secret(seat, hope) == other.is_secret(seat, hope) }

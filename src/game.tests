@@ -141,7 +141,7 @@ test "the most stars win, then the most secrets kept, and a tie after that is sh
   outcome = Outcome {
     fortune,
     hopes: [one, fortune, nothing],
-    your_watcher: 1,
+    watchers: Watchers { yours: 1 },
     your_bets: fixtures.bets,
   }
 
@@ -169,8 +169,15 @@ test "a hope is a secret unless its owner's watcher names it" {
 
   // It makes no difference whether the hopes came true or were knocked out.
   fortune = each(hopes, Future { job: :baker, home: :boot, pet: :owl })
-  first = Outcome { fortune, hopes: [hopes; 3], your_watcher: 1, your_bets, guesses }
-  second = Outcome { ..first, your_watcher: 2 }
+  first = Outcome {
+    fortune,
+    hopes: [hopes; 3],
+    watchers: Watchers { yours: 1 },
+    your_bets,
+    guesses,
+  }
+
+  second = Outcome { ..first, watchers: Watchers { yours: 2 } }
   expect secrets_by_seat(first) == [[:igloo, :cat], [:spy, :igloo], [:igloo, :cat]]
   expect secrets_by_seat(second) == [[:spy], [:igloo, :cat], [:spy, :cat]]
   expect first.winners() == [0, 1, 2] and second.winners() == [1, 2]
@@ -184,12 +191,12 @@ test "a child earns an extra star only by naming all three hopes of the player t
   outcome = Outcome {
     fortune: hopes,
     hopes: [hopes; 3],
-    your_watcher: each(1, 2),
+    watchers: Watchers { yours: each(1, 2) },
     your_bets: fixtures.bets,
     guesses: hopes.cards()[..named].map(card => Guess { guesser, about, card, percent: 50 }),
   }
 
-  watched = if guesser == outcome.your_watcher { you } else { outcome.your_watcher }
+  watched = if guesser == outcome.watchers.yours { you } else { outcome.watchers.yours }
   for seat in seats {
     expect outcome.stars(seat) == 3 + Int(seat == guesser and about == watched and named == 3)
   }

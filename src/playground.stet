@@ -3,7 +3,7 @@ import random { Rng }
 import ./cards { Card, Kind }
 import ./circle { Circle, Count }
 import ./rhyme { Move, Rhyme }
-import ./seating { ChildSeat, Seat, other_child, seat_after }
+import ./seating { ChildSeat, Seat, Watchers, seat_after }
 
 pub data Position { circle: Circle, rhyme: Rhyme }
 
@@ -85,14 +85,14 @@ pub type Playground {
   pub readonly dealt: List<Card>,
   pub readonly position: Position,
   pub readonly to_move: Seat,
-  pub readonly your_watcher: ChildSeat,
+  pub readonly watchers: Watchers,
   pub readonly turns: List<Turn> = [],
 }
   // Each turn has cost the circle one card, so a game can't go on for ever.
   claim @turns.size + @position.circle.standing.size == @dealt.size
   claim every at, turn in @turns { at + turn.before.circle.standing.size == @dealt.size }
   // The same child watches you for the whole game.
-  claim every method { @your_watcher == old @your_watcher }
+  claim every method { @watchers == old @watchers }
 
 pub fn Playground.new(
   dealt: [Card],
@@ -103,13 +103,13 @@ pub fn Playground.new(
   // The first count starts just before the first card that was dealt.
   claim result.dealt == dealt and result.position.circle.standing == dealt
   claim result.position.rhyme == opening and result.to_move == first and result.turns.is_empty()
-  claim result.your_watcher == your_watcher
+  claim result.watchers.yours == your_watcher
 
   Playground {
     dealt,
     position: Position { circle: Circle.new(dealt), rhyme: opening },
     to_move: first,
-    your_watcher,
+    watchers: Watchers { yours: your_watcher },
   }
 }
 
@@ -117,7 +117,7 @@ pub fn deal(edit rng: Rng, first: Seat, your_watcher: ChildSeat) -> Playground {
   claim every kind in Kind.all { result.dealt.count(card => card.kind == kind) == 5 }
   claim result.position.circle.standing == result.dealt and result.to_move == first
   claim result.position.rhyme.lines.size + result.position.rhyme.spares.size == 6
-  claim result.your_watcher == your_watcher
+  claim result.watchers.yours == your_watcher
 
   dealt = circle.deal(edit rng)
   Playground.new(dealt, rhyme.deal(edit rng), first, your_watcher)
@@ -164,8 +164,6 @@ pub fn Playground.after_count(self, number: Size) -> Playground {
   next = @turns.get(number) else return self
   Playground { ..self, position: next.before, to_move: next.seat, turns: @turns[..number] }
 }
-
-pub fn Playground.child_you_watch(self) -> ChildSeat { other_child(@your_watcher) }
 
 pub fn Playground.turns_by(self, seat: Seat) -> List<Turn> {
   @turns.filter(turn => turn.seat == seat)

@@ -42,7 +42,7 @@ pub type Round {
     }
   }
   // No key or timer changes who's watching you.
-  claim every method { @game.ground.your_watcher == old @game.ground.your_watcher }
+  claim every method { @game.ground.watchers == old @game.ground.watchers }
   // You chant only the move that you proposed.
   claim every method {
     if old @stage is not :chanting(_, _)

@@ -1,4 +1,4 @@
-// Who sits where. A player is always known by their seat.
+// Who sits where, and who watches whom. A player is always known by their seat.
 
 pub const seat_count = 3
 pub type Seat = Int where 0 <= it < seat_count
@@ -21,4 +21,25 @@ pub fn ByChild.at(self, seat: ChildSeat) -> read T {
   if seat == 1 { @first } else { @second }
 }
 
-pub fn other_child(seat: ChildSeat) -> ChildSeat { seat_count - seat }
+// The three players watch each other in a ring, so your watcher settles the other two.
+pub data Watchers { yours: ChildSeat }
+
+pub fn Watchers.child_you_watch(self) -> ChildSeat { seat_count - @yours }
+
+pub fn Watchers.watcher_of(self, seat: Seat) -> Seat {
+  // Nobody watches themselves. You watch the child who isn't watching you, and nobody else.
+  claim result != seat
+  claim if seat == you { result == @yours }
+  claim (result == you) == (seat != you and seat != @yours)
+
+  if seat == you { return @yours }
+  if seat == @yours { @child_you_watch() } else { you }
+}
+
+pub fn Watchers.watched_by(self, watcher: Seat) -> Seat {
+  // Everyone watches exactly one player.
+  claim every seat: Seat { (@watcher_of(seat) == watcher) == (seat == result) }
+
+  if watcher == you { return @child_you_watch() }
+  if watcher == @yours { you } else { @yours }
+}

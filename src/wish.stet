@@ -29,7 +29,7 @@ pub fn Wish.draw(self, edit page: Frame, playmates: Playmates) {
   claim draw_watchers called
   claim before draw_watchers(_, watcher, watched) {
     every seat: ChildSeat {
-      playmates.at(seat) == if seat == @ground.your_watcher { watcher } else { watched }
+      playmates.at(seat) == if seat == @ground.watchers.yours { watcher } else { watched }
     }
   }
 
@@ -54,8 +54,8 @@ pub fn Wish.draw(self, edit page: Frame, playmates: Playmates) {
 
   draw_watchers(
     edit page,
-    playmates.at(@ground.your_watcher),
-    playmates.at(@ground.child_you_watch()),
+    playmates.at(@ground.watchers.yours),
+    playmates.at(@ground.watchers.child_you_watch()),
   )
   paint.key_help(edit page, [
     ("1-5", "choose"),

@@ -7,7 +7,7 @@ test "the children take turns at watching you, whoever goes first" {
   for (first, watcher) in [(0, 1), (1, 2), (2, 1), (0, 2), (1, 1), (2, 2), (0, 1)] {
     _ = player.play_game()
     ground = player.round().game.ground
-    expect ground.turns[0].seat == first and ground.your_watcher == watcher
+    expect ground.turns[0].seat == first and ground.watchers.yours == watcher
     _ = player.press("n")
   }
 }
