@@ -2,7 +2,8 @@
 import random { Rng }
 import ./cards { Future }
 import ./children { Child, Playmates }
-import ./game { Game, Outcome }
+import ./game { Game }
+import ./outcome { Outcome }
 import ./playground
 import ./round { Round }
 import ./rules { Topic }

@@ -1,7 +1,7 @@
 // Draws the end of a game: the fortune, everyone's hopes, your bets and who won.
 import extra/tui { Frame, Run }
 import ./cards { Card }
-import ./game { Outcome }
+import ./outcome { Outcome }
 import ./paint { card_name, run }
 import ./seating { Seat, Watchers, seats, you }
 import ./slip

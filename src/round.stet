@@ -4,8 +4,9 @@ part lemmas/round
 
 import ./cards { Future }
 import ./circle { Direction }
-import ./game { Game, Outcome }
+import ./game { Game }
 import ./gossip { Guess }
+import ./outcome { Outcome }
 import ./picker { Picker, Step }
 import ./playground { Position }
 import ./rhyme { Move, Phrase }
