@@ -12,6 +12,6 @@ limits src/main.stet
   only src/gossip may use src/children.Child.belief
   only src/children may use src/odds.hopes
   only src/chatter may use src/children.Child.taunt
-  only src/view may use src/chatter.draw
+  only src/screens may use src/chatter.draw
   // No screen can listen for a letter and miss its capital, or for Backspace and miss Ctrl-H.
   only src/keys may use extra/term_ui.is_pressed, extra/term_ui.on_event, extra/term_ui.intercept_keys

@@ -3,7 +3,6 @@ import ./game { Game }
 import ./helpers/fixtures
 import ./helpers/keystrokes { backspace, down, play_to_bets, up }
 import ./helpers/player { Player }
-import ./round { Round }
 
 // Returns each screen of one turn: on yours the prompt and a preview of every move, and then each
 // beat of the chant and its result.
