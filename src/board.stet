@@ -2,7 +2,8 @@
 // handed those, what the children say doesn't belong here, but in chatter.stet.
 import extra/tui { Frame, Run }
 import ./cards { Card, Future }
-import ./paint { card_name, column, news_row, players_row, run }
+import ./news
+import ./paint { card_name, column, players_row, run }
 import ./picker { Picker }
 import ./playground { Turn }
 import ./rhyme { Move }
@@ -24,8 +25,8 @@ pub fn draw(edit page: Frame, seen: Sight, hopes: Future) {
   }
 
   // A preview names the card that the proposed move would knock out, and no other.
-  claim ring.draw called and draw_news called
-  claim before draw_news(_, headline, _) {
+  claim ring.draw called and news.draw called
+  claim before news.draw(_, headline, _) {
     if seen.proposal() is some(move) {
       every card: Card {
         headline.has(card_name(card)) == (card == position.landing(move))
@@ -59,7 +60,7 @@ pub fn draw(edit page: Frame, seen: Sight, hopes: Future) {
     }
   }
 
-  claim before draw_news(_, _, detail) {
+  claim before news.draw(_, _, detail) {
     if seen.proposal() is some(move) {
       detail == warning(seen, hopes, position.after(move).reach())
     }
@@ -94,11 +95,6 @@ fn draw_ring(edit page: Frame, seen: Sight, hopes: Future, take marks: Marks) {
   ring.draw(edit page, seen.ground, seen.names(), marks)
 }
 
-fn draw_news(edit page: Frame, headline: [Run], detail: [Run] = []) {
-  paint.centered(edit page, news_row, headline)
-  paint.centered(edit page, news_row + 1, detail)
-}
-
 fn draw_prompt(edit page: Frame, seen: Sight, hopes: Future, selection: Selection) {
   position = seen.ground.position
   draw_ring(edit page, seen, hopes, Marks { in_reach: position.reach() })
@@ -109,7 +105,7 @@ fn draw_prompt(edit page: Frame, seen: Sight, hopes: Future, selection: Selectio
     "The rhyme needs at least one line. Pick a spare to swap in."
   }
 
-  draw_news(edit page, [run("Your turn. ", paint.strong), run(advice)])
+  news.draw(edit page, [run("Your turn. ", paint.strong), run(advice)])
 }
 
 fn draw_proposal(edit page: Frame, seen: Sight, hopes: Future, move: Move) {
@@ -127,7 +123,7 @@ fn draw_proposal(edit page: Frame, seen: Sight, hopes: Future, move: Move) {
     headline.push(run(" There are {ways} ways to land there.", paint.faint))
   }
 
-  draw_news(edit page, headline, warning(seen, hopes, threatened))
+  news.draw(edit page, headline, warning(seen, hopes, threatened))
 }
 
 // Says which of your hopes the next child could knock out.
@@ -169,7 +165,7 @@ fn draw_chant(edit page: Frame, seen: Sight, hopes: Future, move: Move, beats_sa
     slate.draw_chant(edit page, chanted, beats_said)
   }
 
-  draw_news(edit page, deed(seen.names()[seen.ground.to_move], move))
+  news.draw(edit page, news.deed(seen.names()[seen.ground.to_move], move))
 }
 
 fn draw_result(edit page: Frame, seen: Sight, hopes: Future, turn: Turn) {
@@ -183,7 +179,7 @@ fn draw_result(edit page: Frame, seen: Sight, hopes: Future, turn: Turn) {
     detail += [run(" That makes ")] + mention(survivor, hopes) + [run(" safe.")]
   }
 
-  draw_news(edit page, deed(seen.names()[turn.seat], turn.move), detail)
+  news.draw(edit page, news.deed(seen.names()[turn.seat], turn.move), detail)
 }
 
 fn draw_betting(edit page: Frame, seen: Sight, hopes: Future, bets: Picker) {
@@ -196,7 +192,7 @@ fn draw_betting(edit page: Frame, seen: Sight, hopes: Future, bets: Picker) {
 
   titles = bets.picked.map(card => "the {card.title}").join(" and ")
   so_far = if bets.picked.is_empty() { "" } else { "So far: {titles}. " }
-  draw_news(
+  news.draw(
     edit page,
     [
       run("Bet on {child}'s {bets.kind().name}. ", paint.strong),
@@ -204,16 +200,6 @@ fn draw_betting(edit page: Frame, seen: Sight, hopes: Future, bets: Picker) {
     ],
     [run("{so_far}Choosing the pet locks all three.")],
   )
-}
-
-pub fn deed(name: Str, move: Move) -> List<Run> {
-  change = match move {
-    :add(spare) => "added “{spare.words()}”"
-    :remove(line) => "removed “{line.words()}”"
-    :swap(line, spare) => "swapped “{line.words()}” for “{spare.words()}”"
-  }
-
-  [run(name, paint.strong), run(" {change}")]
 }
 
 fn mention(card: Card, hopes: Future) -> List<Run> {

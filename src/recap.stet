@@ -1,8 +1,8 @@
 // Draws a finished count, for when you look back. The only hopes that it's handed are those of that
 // count's player, and only if you may see them.
 import extra/tui { Frame, Run }
-import ./board
 import ./cards { Card, Future }
+import ./news
 import ./paint { card_name, news_row, run }
 import ./playground { Position }
 import ./rhyme { Move }
@@ -46,7 +46,7 @@ fn fate(position: Position, card: Card) -> Fate {
 pub fn draw(edit page: Frame, seen: Sight, number: Size, hopes: Future?) {
   // You see the circle that this count left, with what was spared and what was left in reach.
   spec then = seen.ground.after_count(number)
-  claim ring.draw called and slate.draw_chant called and board.deed called
+  claim ring.draw called and slate.draw_chant called and news.deed called
   claim before ring.draw(_, shown, _, shown_marks) {
     shown == then
       and shown_marks.threatened == then.position.reach()
@@ -56,7 +56,7 @@ pub fn draw(edit page: Frame, seen: Sight, number: Size, hopes: Future?) {
 
   // You see who chose it, their move, and the rhyme that it made.
   claim before slate.draw_chant(_, chanted, _) { chanted == then.position.rhyme }
-  claim before board.deed(name, move) {
+  claim before news.deed(name, move) {
     then.turns.last() is some(latest) and name == seen.names()[latest.seat] and move == latest.move
   }
 
@@ -83,8 +83,7 @@ pub fn draw(edit page: Frame, seen: Sight, number: Size, hopes: Future?) {
   slate.draw_chant(edit page, ground.position.rhyme, ground.position.rhyme.count().beats)
 
   paint.centered(edit page, 12, [run("Count {number} of {seen.ground.turns.size}", paint.strong)])
-  paint.centered(edit page, news_row, board.deed(seen.names()[turn.seat], turn.move))
-  paint.centered(edit page, news_row + 1, [
+  news.draw(edit page, news.deed(seen.names()[turn.seat], turn.move), [
     run("The "),
     card_name(turn.knocked_out()),
     run(" went out."),
