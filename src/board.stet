@@ -1,14 +1,14 @@
-// Draws a game in progress: the circle, the rhyme, what's happening and your hopes. Since it's
+// Draws a turn and its count: the circle, the rhyme, what's happening and your hopes. Since it's
 // handed those, what the children say doesn't belong here, but in chatter.stet.
 import extra/tui { Frame, Run }
 import ./cards { Card, Future }
 import ./news
-import ./paint { card_name, column, players_row, run }
-import ./picker { Picker }
+import ./paint { card_name, run }
 import ./playground { Turn }
+import ./reminders
 import ./rhyme { Move }
 import ./ring { Marks }
-import ./seating { ChildSeat, seat_after, you }
+import ./seating { seat_after, you }
 import ./sight { Selection, Sight, Stage, selection_for }
 import ./slate
 
@@ -16,13 +16,9 @@ import ./slate
 pub fn draw(edit page: Frame, seen: Sight, hopes: Future) {
   spec position = seen.ground.position
 
-  // You're always told that you watch the child who isn't watching you.
-  claim draw_whom_you_watch called
-  claim before draw_whom_you_watch(_, name) {
-    every seat: ChildSeat {
-      if seat != seen.ground.watchers.yours { name == seen.playmates.at(seat).title }
-    }
-  }
+  // You're always reminded whom you watch.
+  claim reminders.draw called
+  claim before reminders.draw(_, shown, _) { shown == seen }
 
   // A preview names the card that the proposed move would knock out, and no other.
   claim ring.draw called and news.draw called
@@ -34,16 +30,9 @@ pub fn draw(edit page: Frame, seen: Sight, hopes: Future) {
     }
   }
 
-  // The finger is on that card too. In a chant, it's on the card under the latest beat, and as you
-  // bet it follows the cursor.
+  // The finger is on that card too. In a chant, it's on the card under the latest beat.
   claim before ring.draw(_, ground, _, marks) {
-    finger: Card? = if seen.stage is :betting(bets) {
-      bets.card_at_cursor()
-    } else {
-      marks.path.last()
-    }
-
-    ground == seen.ground and marks.finger == finger and match seen.stage {
+    ground == seen.ground and marks.finger == marks.path.last() and match seen.stage {
       :choosing(_) if seen.proposal() is some(move) => marks.path == position.path(move)
       :chanting(move, said) =>
         marks.path.size == said and marks.path.is_prefix_of(position.path(move))
@@ -71,21 +60,17 @@ pub fn draw(edit page: Frame, seen: Sight, hopes: Future) {
     :choosing(selection) => draw_prompt(edit page, seen, hopes, selection)
     :chanting(move, beats_said) => draw_chant(edit page, seen, hopes, move, beats_said)
     :counted(turn) => draw_result(edit page, seen, hopes, turn)
-    :betting(bets) => draw_betting(edit page, seen, hopes, bets)
-    :over(_) => panic("a game that's over has no board")
+    :betting(_) | :over(_) => panic("there's no board after the last count")
   }
 
-  draw_your_hopes(edit page, seen, hopes)
-  draw_whom_you_watch(edit page, seen.names()[seen.ground.watchers.child_you_watch()])
-  var keys = stage_keys(seen.stage)
-  if not seen.ground.turns.is_empty() { keys.push(("l", "look back")) }
-  paint.key_help(edit page, keys + [("?", "rules"), ("q", "quit")])
+  reminders.draw(edit page, seen, hopes)
+  can_look_back = not seen.ground.turns.is_empty()
+  paint.game_key_help(edit page, stage_keys(seen.stage), can_look_back)
 }
 
 fn stage_keys(stage: Stage) -> List<(Str, Str)> {
   match stage {
     :choosing(_) => [("1-6", "pick"), ("←→", "aim"), ("↓", "another way"), ("Enter", "count")]
-    :betting(_) => [("1-5", "bet"), ("↑↓", "move"), ("Enter", "bet"), ("Backspace", "back")]
     else => [("Space", "hurry up")]
   }
 }
@@ -182,45 +167,6 @@ fn draw_result(edit page: Frame, seen: Sight, hopes: Future, turn: Turn) {
   news.draw(edit page, news.deed(seen.names()[turn.seat], turn.move), detail)
 }
 
-fn draw_betting(edit page: Frame, seen: Sight, hopes: Future, bets: Picker) {
-  child = seen.names()[seen.ground.watchers.child_you_watch()]
-  draw_ring(edit page, seen, hopes, Marks { finger: bets.card_at_cursor() })
-  paint.centered(edit page, 5, [
-    run("Which {bets.kind().name} did {child} secretly hope for?", paint.strong),
-  ])
-  bets.draw(edit page)
-
-  titles = bets.picked.map(card => "the {card.title}").join(" and ")
-  so_far = if bets.picked.is_empty() { "" } else { "So far: {titles}. " }
-  news.draw(
-    edit page,
-    [
-      run("Bet on {child}'s {bets.kind().name}. ", paint.strong),
-      run("It may be a card that's out."),
-    ],
-    [run("{so_far}Choosing the pet locks all three.")],
-  )
-}
-
 fn mention(card: Card, hopes: Future) -> List<Run> {
   [if hopes.has(card) { run("your own ♥ ", paint.hope) } else { run("the ") }, card_name(card)]
-}
-
-fn draw_your_hopes(edit page: Frame, seen: Sight, hopes: Future) {
-  page.put(2, players_row, "♥ You secretly hope for", paint.hope)
-  circle = seen.ground.position.circle
-  for card in hopes.cards() {
-    runs = if circle.standing.has(card) {
-      [card_name(card), run(if circle.is_safe(card) { " ★" } else { "" }, paint.hope)]
-    } else {
-      [run(card.title, paint.crossed_out), run(" ✗", paint.faint)]
-    }
-
-    page.put_row(column(card.kind), players_row, runs)
-  }
-}
-
-fn draw_whom_you_watch(edit page: Frame, name: Str) {
-  words = "You're watching {name}"
-  page.put(paint.page_width - 1 - words.size, 0, words, paint.strong)
 }

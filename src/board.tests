@@ -15,7 +15,7 @@ test "your turn shows the phrases, your hopes and the cards in reach" {
     each("Your turn", "7 beats, clockwise", "1 tinker, tailor", "6 turn around", "●●● ⇄")
   )
   expect text.count("in reach") == current.position().reach().size
-  expect text.lines()[players_row].contains("Astronaut        Treehouse        Dragon")
+  expect text.lines()[paint.players_row].contains("Astronaut        Treehouse        Dragon")
 }
 
 test "a proposal shows its count and its landing, and warns you off your own hope" {

@@ -17,7 +17,7 @@ pub fn draw(edit page: Frame, seen: Sight, guesses: [Guess]) {
   page.put_frame(0, players_row + 1, guess_rows(seen, guesses))
 }
 
-// The board has its own use for that row during a preview, a result or your bets.
+// The news needs that row during a preview, a result or your bets.
 fn remark(seen: Sight, guesses: [Guess]) -> List<Run> {
   match seen.stage {
     :choosing(_) if seen.proposal() is none => whisper(seen, guesses)

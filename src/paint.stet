@@ -63,3 +63,9 @@ pub fn key_help(edit page: Frame, keys: [(Str, Str)]) {
   runs = keys.flat_map(((key, action)) => [run(" {key}", strong), run(" {action} ", faint)])
   centered(edit page, page_height - 1, runs)
 }
+
+// Lists a screen's own keys, and then those that work throughout a game.
+pub fn game_key_help(edit page: Frame, take keys: List<(Str, Str)>, can_look_back: Bool) {
+  if can_look_back { keys.push(("l", "look back")) }
+  key_help(edit page, keys + [("?", "rules"), ("q", "quit")])
+}

@@ -1,7 +1,5 @@
 // Choosing a job, a home and a pet, one kind at a time.
-import extra/tui { Frame, Style }
 import ./cards { Card, Future, Kind }
-import ./paint
 
 pub type Step = pick(number: Int) | pick_at_cursor | move_cursor(rows: Int) | go_back
 
@@ -21,7 +19,7 @@ pub type Picker {
 pub fn Picker.new(dealt: [Card]) -> Picker { Picker { dealt } }
 
 pub fn Picker.kind(self) -> Kind { Kind.all[@picked.size] }
-fn Picker.options(self) -> List<Card> { cards.of_kind(@dealt, @kind()) }
+pub fn Picker.options(self) -> List<Card> { cards.of_kind(@dealt, @kind()) }
 pub fn Picker.card_at_cursor(self) -> Card? { @options()[try @cursor] }
 
 // Returns all three cards if this step completes them.
@@ -89,12 +87,4 @@ fn Picker.pick(edit self, number: Int) -> Future? {
   @picked.push(card)
   @cursor = none
   none
-}
-
-// Lists the cards on offer, in the middle of the circle.
-pub fn Picker.draw(self, edit page: Frame) {
-  for at, card in @options() {
-    style = Style { color: paint.color(card.kind), bold: true, reverse: at == @cursor }
-    page.put(32, 7 + at, " {at + 1}  {card.title.pad_end(11)}", style)
-  }
 }

@@ -1,6 +1,7 @@
 // Chooses the screen to draw, and hands it only what it may show.
 import extra/tui { Frame }
 import ./app { App }
+import ./betting
 import ./board
 import ./chatter
 import ./ending
@@ -39,6 +40,7 @@ pub fn draw(state: App) -> Frame {
   claim never uses recap.draw except [draw_recap]
   claim never uses ending.draw except [draw_ending]
   claim never uses board.draw except [draw_play]
+  claim never uses betting.draw except [draw_play]
   claim never uses chatter.draw except [draw_play]
 
   var page = paint.new_page()
@@ -92,19 +94,35 @@ fn draw_ending(edit page: Frame, current: Round, outcomes: [Outcome]) {
 }
 
 fn draw_play(edit page: Frame, current: Round) {
-  // What the children say comes from the sight and the guesses alone. It's drawn whenever the board
-  // is, and over it, so your hopes can't choose it or hush it.
-  claim board.draw called and chatter.draw called
+  // You're shown the board or your bets, with no hopes but your own.
+  claim if current.stage is :betting(_) { betting.draw called } else { board.draw called }
+  claim before board.draw(_, shown, hopes) {
+    shown == current.sight() and hopes == current.game.your_hopes
+  }
+
+  claim before betting.draw(_, shown, hopes, shown_bets) {
+    shown == current.sight()
+      and hopes == current.game.your_hopes
+      and current.stage == :betting(shown_bets)
+  }
+
+  // What the children say comes from the sight and the guesses alone. It's always drawn, and over
+  // the rest, so your hopes can't choose it or hush it.
+  claim chatter.draw called
   claim before chatter.draw(_, shown, guesses) {
     shown == current.sight() and guesses == current.guesses
   }
 
-  claim before board.draw(_, shown, hopes) {
-    shown == current.sight() and hopes == current.game.your_hopes and chatter.draw never called
-  }
+  claim before board.draw { chatter.draw never called }
+  claim before betting.draw { chatter.draw never called }
 
   seen = current.sight()
-  board.draw(edit page, seen, current.game.your_hopes)
+  if seen.stage is :betting(bets) {
+    betting.draw(edit page, seen, current.game.your_hopes, bets)
+  } else {
+    board.draw(edit page, seen, current.game.your_hopes)
+  }
+
   chatter.draw(edit page, seen, current.guesses)
 }
 

@@ -5,8 +5,12 @@ import ./children { Child, Playmates }
 import ./paint { run }
 import ./picker { Picker, Step }
 import ./playground { Playground }
-import ./ring { Marks }
+import ./question { Question }
 import ./seating { ChildSeat, child_seats }
+
+const advice_row = 18
+const playmates_row = 19
+const watchers_row = 21
 
 pub type Wish { pub readonly ground: Playground, hopes: Picker }
   // You pick from the cards in the circle.
@@ -33,19 +37,21 @@ pub fn Wish.draw(self, edit page: Frame, playmates: Playmates) {
     }
   }
 
-  ring.draw(edit page, @ground, [], Marks { hopes: @hopes.picked, finger: @hopes.card_at_cursor() })
-  paint.centered(edit page, 5, [
-    run("♥ Which {@hopes.kind().name} do you secretly hope for?", paint.hope),
-  ])
-  @hopes.draw(edit page)
+  asked = Question {
+    heading: run("♥ Which {@hopes.kind().name} do you secretly hope for?", paint.hope),
+    verb: "choose",
+    picker: @hopes,
+    hopes: @hopes.picked,
+  }
 
-  paint.centered(edit page, 18, [
+  asked.draw(edit page, @ground, children.player_names(playmates))
+  paint.centered(edit page, advice_row, [
     run("Keep your three hopes in the circle, and don't let on which they are."),
   ])
   for row, seat in child_seats {
     child = playmates.at(seat)
     lead = if row == 0 { "You're playing with " } else { "and with " }
-    paint.centered(edit page, 19 + row, [
+    paint.centered(edit page, playmates_row + row, [
       run(lead),
       run(child.title, paint.strong),
       run(", who {child.nature}"),
@@ -57,22 +63,14 @@ pub fn Wish.draw(self, edit page: Frame, playmates: Playmates) {
     playmates.at(@ground.watchers.yours),
     playmates.at(@ground.watchers.child_you_watch()),
   )
-  paint.key_help(edit page, [
-    ("1-5", "choose"),
-    ("↑↓", "move"),
-    ("Enter", "choose"),
-    ("Backspace", "back"),
-    ("?", "rules"),
-    ("q", "quit"),
-  ])
 }
 
 fn draw_watchers(edit page: Frame, watcher: Child, watched: Child) {
-  paint.centered(edit page, 21, [
+  paint.centered(edit page, watchers_row, [
     run("◉ Your watcher {watcher.title}'s", paint.strong),
     run(" final guesses break ties and can earn them an extra star."),
   ])
-  paint.centered(edit page, 22, [
+  paint.centered(edit page, watchers_row + 1, [
     run("You're watching {watched.title}", paint.strong),
     run(", whose hopes you'll bet on at the end."),
   ])
