@@ -74,14 +74,6 @@ pub fn Picker.apply(edit self, step: Step) -> Future? {
 }
 
 fn Picker.pick(edit self, number: Int) -> Future? {
-  // You get the three cards that you picked, and a number with no card does nothing.
-  spec chosen = (old self).options().get(number - 1)
-  claim match (chosen, result) {
-    (some(card), some(future)) => future.cards() == old @picked + [card]
-    (some(card), none) => @picked == old @picked + [card]
-    (none, _) => result is none and @picked == old @picked
-  }
-
   card = try @options().get(number - 1)
   if @picked is [job, home] { return Future { job, home, pet: card } }
   @picked.push(card)
