@@ -16,7 +16,7 @@ pub fn draw(edit page: Frame, names: [Text], outcome: Outcome, outcomes: [Outcom
     row = verdict_row + 1 + seat
     page.put_row(2, row, [run(names[seat], paint.strong), run(" hoped for")])
     for at, hope in outcome.hopes[seat].cards() {
-      page.put_row(19 + 17 * at, row, fate(outcome, seat, hope))
+      page.put_row(19 + 17 * at, row, scored_hope(outcome, seat, hope))
     }
 
     if outcome.has_extra_star(seat) { page.put(66, row, "+★", paint.hope) }
@@ -38,7 +38,8 @@ pub fn draw(edit page: Frame, names: [Text], outcome: Outcome, outcomes: [Outcom
   ])
 }
 
-fn fate(outcome: Outcome, seat: Seat, hope: Card) -> List<Run> {
+// Shows whether a hope came true, and whether it was kept secret.
+fn scored_hope(outcome: Outcome, seat: Seat, hope: Card) -> List<Run> {
   title = if outcome.is_secret(seat, hope) { "({hope.title})" } else { " {hope.title}" }
   if not outcome.fortune.has(hope) { return [run("✗ {title}", paint.faint)] }
   [run("★ ", paint.hope), Run { ..card_name(hope), text: title }]

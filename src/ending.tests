@@ -31,8 +31,9 @@ test "a hope shows whether it came true, and whether it was kept secret" {
     guesses: [caught],
   }
 
-  jobs =
-    seats.map(seat => fate(outcome, seat, outcome.hopes[seat].job).map(part => part.text).join(""))
+  jobs = seats.map(
+    seat => scored_hope(outcome, seat, outcome.hopes[seat].job).map(part => part.text).join("")
+  )
   expect jobs == ["★ (Spy)", "★  Spy", "✗ (Baker)"]
   expect verdict(outcome, ["You", "Mina", "Otis"]) == "You win, by keeping more secrets!"
 }

@@ -65,7 +65,7 @@ pub fn key_help(edit page: Frame, keys: [(Str, Str)]) {
 }
 
 // Lists a screen's own keys, and then those that work throughout a game.
-pub fn game_key_help(edit page: Frame, take keys: List<(Str, Str)>, can_look_back: Bool) {
+pub fn game_key_help(edit page: Frame, take keys: List<(Str, Str)>, can_look_back: Bool = false) {
   if can_look_back { keys.push(("l", "look back")) }
   key_help(edit page, keys + [("?", "rules"), ("q", "quit")])
 }

@@ -8,7 +8,7 @@ test "the longest line of hopes fits the page" {
   hopes = Kind.all.filter_map(kind => cards.of_kind(Card.all, kind).max_by(card => card.title.size))
 
   var page = paint.new_page()
-  draw_hopes(edit page, "{name}'s", hopes.map(hope => (hope, longest)))
+  draw_fates(edit page, "{name}'s", hopes.map(hope => (hope, longest)))
   expect page.text().trim()
     == "♥ Alfie's hopes: Astronaut sheltered, Lighthouse sheltered, Dragon sheltered"
 }
