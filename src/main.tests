@@ -3,7 +3,7 @@ import sockets { FakeSignals }
 import system { FakeEnv, FakeLog, FakeStdin, FakeStdout }
 import unix { FakeTerminal }
 import ./cards { Card }
-import ./helpers/keystrokes { ctrl_c, play_to_bets, play_to_last_result, skip_result }
+import ./helpers/keystrokes { ctrl_c, first_move, play_to_bets, play_to_last_result, skip_result }
 import ./helpers/reading { cards_in }
 
 with Env = FakeEnv.new(),
@@ -66,6 +66,21 @@ test "a finished game's fortune is printed after the screen has closed" {
   Stdin.after(2s, each("q", "nq", ctrl_c))
   _ = main()
   expect printed().contains("YOUR FORTUNE") and printed().ends_with("╝\n")
+}
+
+const readme: [u8] = embed "../README.md"
+
+test "the example in README.md prints the fortune that's shown there" {
+  run_as_written()
+  set_seed("21")
+
+  // A minute is long enough for three counts at the game's own pace.
+  Stdin.after(1s, "\r111")
+  for turn in 1..=4 { Stdin.after(1m * turn, first_move) }
+  Stdin.after(5m, "443")
+  Stdin.after(6m, "q")
+  expect main() == 0 and Stdout.out.contains("You win!")
+  expect cards_in(printed()) == [:pirate, :submarine, :goose] and readme.contains(printed())
 }
 
 test "however you leave between the last count and locking your bets, that fortune is printed" {
