@@ -4,7 +4,7 @@ import ./cards { Future }
 import ./odds { Odds }
 import ./playground { Playground }
 import ./rhyme { Move }
-import ./seating { ByChild, ChildSeat, Seat, seat_after, seat_count, you }
+import ./seating { ByChild, Seat, seat_after }
 
 // - `memory` is how many of each player's latest counts the child remembers.
 // - `suspicion` is how much they read into each of those.
@@ -22,9 +22,6 @@ pub type Playmates = ByChild<Child>
 
 // Returns the players' names, by seat.
 pub fn player_names(playmates: Playmates) -> List<Text> {
-  claim result.size == seat_count and result[you] == "You"
-  claim every seat: ChildSeat { result[seat] == playmates.at(seat).title }
-
   ["You", playmates.first.title, playmates.second.title]
 }
 

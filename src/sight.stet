@@ -5,6 +5,7 @@ import ./children { Playmates }
 import ./picker { Picker }
 import ./playground { Playground, Position, Turn }
 import ./rhyme { Move, Phrase }
+import ./seating { ChildSeat, seat_count, you }
 
 // The phrases that you've picked. A line alone is removed, a spare is added, and both are swapped.
 pub data Selection { line: Phrase? = none, spare: Phrase? = none }
@@ -51,4 +52,9 @@ pub data Sight { ground: Playground, playmates: Playmates, stage: Stage }
 pub fn Sight.proposal(self) -> Move? { @stage.proposal(@ground.position) }
 
 // Returns the players' names, by seat.
-pub fn Sight.names(self) -> List<Text> { children.player_names(@playmates) }
+pub fn Sight.names(self) -> List<Text> {
+  claim result.size == seat_count and result[you] == "You"
+  claim every seat: ChildSeat { result[seat] == @playmates.at(seat).title }
+
+  children.player_names(@playmates)
+}
