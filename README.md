@@ -69,9 +69,9 @@ The numbers are those of the rules in NOTES.md, and the next section says where 
 5. **The children can't peek.** Given the same deal and counts, they hope, guess, move, whisper and taunt the same, whatever you hope for and however you picked it. What they believe about a player depends only on the deal and that player's counts.
 6. **The children's secrets.** Until your bets are locked, the same moves give the same screens, pace and choices, whatever the children hope for.
 7. **Scoring.** Each player is scored on the hopes that they played for, by the rules above, and somebody always wins. A child only knocks out their own hope if every move would.
-8. **Watchers.** Everyone watches one player and is watched by one, in the order above, and nobody else's guesses affect their secrets. The watchers that you're shown are the ones scored. Dealing again never changes a finished game's watchers, bets or winners.
+8. **Watchers.** Everyone watches one player and is watched by one, in the order above, and nobody else's guesses affect their secrets. The scoring goes by the watchers that you're shown as you choose your hopes. Dealing again never changes a finished game's watchers, bets or winners.
 9. **Your bets.** You bet after the last count, on the cards that were dealt, and the game isn't scored until you have. The three that you lock never change, and are the ones scored.
-10. **Looking back.** Each count is shown with its own player, move, rhyme, circle and marks, and with that player's hopes, as it left them, exactly when you may see them. Looking back changes no game.
+10. **Looking back.** Each count is shown with its own player, move, rhyme, circle and marks, and with that player's hopes, as it left them, exactly when you may see them. Looking back changes no game or later deal.
 11. **Choosing a card.** Each question opens with no highlight, and only moving the highlight lights a card. A card is chosen only by its number, or by confirming while it's highlighted.
 
 ## What's only tested
